@@ -1,0 +1,22 @@
+// What the tests of several modules share.
+import ./tree { Branch, Perch, Spot, Tree }
+
+pub fn at(branch: Branch, spot: Spot) -> Perch { Perch { branch, spot } }
+
+pub fn sample_tree() -> Tree {
+  Tree {
+    comforts: [
+      [9, 23, 22, 21, 12, 4],
+      [10, 16, 0, 20, 13, 5],
+      [11, 17, 18, 19, 14, 6],
+      [1, 2, 3, 15, 8, 7],
+    ],
+    twig: at(1, 2),
+  }
+}
+
+// Returns the perch of the sample tree that has this number.
+pub fn numbered(comfort: Int) -> Perch {
+  tree.all_perches.first_where(perch => sample_tree().comfort(perch) == comfort)
+    else panic("no such perch")
+}
