@@ -1,5 +1,11 @@
 // What the tests of several modules share.
+import ./flock { Bird }
 import ./tree { Branch, Perch, Spot, Tree }
+
+pub const ada: Bird = 0
+pub const bix: Bird = 1
+pub const cal: Bird = 2
+pub const dot: Bird = 3
 
 pub fn at(branch: Branch, spot: Spot) -> Perch { Perch { branch, spot } }
 

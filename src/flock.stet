@@ -1,0 +1,90 @@
+// The birds, their pecking order, and how a squabble is decided.
+import ./tree { Perch }
+
+const max_birds = 10
+
+// A flock of n birds is numbered from 0 to n - 1, so a list of perches says where each one sits.
+// The smallest macaw has no number, as she has no rank.
+pub type Bird = Int where 0 <= it < max_birds
+
+const names: List<Text> = ["Ada", "Bix", "Cal", "Dot", "Eko", "Flo", "Gus", "Hob", "Ivy", "Jet"]
+
+pub fn name(bird: Bird) -> Text { names[bird] }
+
+pub fn bird_at(perches: [Perch], perch: Perch) -> Bird? { Bird(try perches.find(perch)) }
+
+// This is either the truth about a flock, or the player's guess at it.
+pub data PeckingOrder {
+  ladder: List<Bird>,  // The top bird comes first.
+  pairs: List<(Bird, Bird)> = [],
+}
+
+// The bottom bird has rank 1.
+pub fn PeckingOrder.rank(self, bird: Bird) -> Int {
+  @ladder.size - (@ladder.find(bird) else panic("every bird of a flock is on its ladder"))
+}
+
+pub fn PeckingOrder.mate(self, bird: Bird) -> Bird? {
+  (first, second) = try @pairs.first_where(pair => pair.0 == bird or pair.1 == bird)
+  if first == bird { second } else { first }
+}
+
+// One side of a squabble: a bird, and its mate if that backed it up.
+pub data Side { bird: Bird, ally: Bird? = none }
+
+// This is all that an onlooker learns from a squabble.
+pub data Outcome { challenger: Side, holder: Side, challenger_won: Bool }
+
+pub data Squabble { perch: Perch, outcome: Outcome }
+
+pub fn Outcome.winner(self) -> Side {
+  if @challenger_won { @challenger } else { @holder }
+}
+
+pub fn Outcome.loser(self) -> Side {
+  if @challenger_won { @holder } else { @challenger }
+}
+
+fn PeckingOrder.strength(self, side: Side) -> Int {
+  @rank(side.bird) + if side.ally is some(ally) { @rank(ally) } else { 0 }
+}
+
+// A tie goes to the bird that holds the perch.
+pub fn PeckingOrder.beats(self, challenger: Side, holder: Side) -> Bool {
+  @strength(challenger) > @strength(holder)
+}
+
+fn PeckingOrder.side(self, perches: [Perch], bird: Bird, rival: Bird, contested: Perch) -> Side {
+  if @mate(bird) is some(mate) and mate != rival and perches[mate].is_near(contested) {
+    return Side { bird, ally: mate }
+  }
+
+  Side { bird }
+}
+
+spec fn backing(order: PeckingOrder, perches: [Perch], bird: Bird, rival: Bird, at: Perch) -> Int {
+  mate = order.mate(bird) else return 0
+  perch = perches.get(mate) else return 0
+  if mate != rival and perch.distance(at) == 1 { order.rank(mate) } else { 0 }
+}
+
+pub fn PeckingOrder.squabble(self, perches: [Perch], challenger: Bird, holder: Bird) -> Squabble {
+  claim result.perch == perches[holder]
+  claim result.outcome.challenger.bird == challenger and result.outcome.holder.bird == holder
+
+  // Ranks and the mates within reach decide it, and nothing else does.
+  claim result.outcome.challenger_won
+    == (@rank(challenger) + backing(self, perches, challenger, holder, perches[holder])
+      > @rank(holder) + backing(self, perches, holder, challenger, perches[holder]))
+
+  // No bird beats a higher one by itself.
+  claim if result.outcome.winner().ally is none {
+    @rank(result.outcome.winner().bird) >= @rank(result.outcome.loser().bird)
+  }
+
+  perch = perches[holder]
+  attack = @side(perches, challenger, holder, perch)
+  defense = @side(perches, holder, challenger, perch)
+  challenger_won = @beats(attack, defense)
+  Squabble { perch, outcome: Outcome { challenger: attack, holder: defense, challenger_won } }
+}
