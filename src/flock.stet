@@ -62,10 +62,26 @@ fn PeckingOrder.side(self, perches: [Perch], bird: Bird, rival: Bird, contested:
   Side { bird }
 }
 
-spec fn backing(order: PeckingOrder, perches: [Perch], bird: Bird, rival: Bird, at: Perch) -> Int {
-  mate = order.mate(bird) else return 0
-  perch = perches.get(mate) else return 0
-  if mate != rival and perch.distance(at) == 1 { order.rank(mate) } else { 0 }
+// The rule for a squabble, as the claims state it.
+pub spec fn outweighs(
+  order: PeckingOrder,
+  perches: [Perch],
+  bird: Bird,
+  rival: Bird,
+  at: Perch,
+) -> Bool {
+  weight(order, perches, bird, rival, at) > weight(order, perches, rival, bird, at)
+}
+
+spec fn weight(order: PeckingOrder, perches: [Perch], bird: Bird, rival: Bird, at: Perch) -> Int {
+  alone = height(order, bird)
+  mate = order.mate(bird) else return alone
+  perch = perches.get(mate) else return alone
+  if mate != rival and perch.distance(at) == 1 { alone + height(order, mate) } else { alone }
+}
+
+spec fn height(order: PeckingOrder, bird: Bird) -> Int {
+  if order.ladder.find(bird) is some(rung) { order.ladder.size - rung } else { 0 }
 }
 
 pub fn PeckingOrder.squabble(self, perches: [Perch], challenger: Bird, holder: Bird) -> Squabble {
@@ -73,9 +89,7 @@ pub fn PeckingOrder.squabble(self, perches: [Perch], challenger: Bird, holder: B
   claim result.outcome.challenger.bird == challenger and result.outcome.holder.bird == holder
 
   // Ranks and the mates within reach decide it, and nothing else does.
-  claim result.outcome.challenger_won
-    == (@rank(challenger) + backing(self, perches, challenger, holder, perches[holder])
-      > @rank(holder) + backing(self, perches, holder, challenger, perches[holder]))
+  claim result.outcome.challenger_won == outweighs(self, perches, challenger, holder, result.perch)
 
   // No bird beats a higher one by itself.
   claim if result.outcome.winner().ally is none {

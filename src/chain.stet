@@ -1,0 +1,135 @@
+// A chain of displacements: one bird moves and ousts another, which ousts a third, and so on.
+import ./flock { Bird, PeckingOrder, Squabble, bird_at }
+import ./tree { Perch, Tree, all_perches }
+
+// One link of a chain.
+pub data Hop {
+  bird: Bird,
+  to: Perch,
+  lost: List<Squabble> = [],  // for the better perches that it tried first
+  won: Squabble? = none,      // This is none if the perch was free.
+}
+
+pub fn Hop.ousted(self) -> Bird? { @won?.outcome.holder.bird }
+
+// No two birds share a perch.
+pub spec fn are_apart(perches: [Perch]) -> Bool {
+  every a in 0..perches.size {
+    every b in 0..perches.size { a == b or perches[a] != perches[b] }
+  }
+}
+
+// The same, but for one bird, which has been ousted and hasn't landed yet.
+spec fn are_apart_but(perches: [Perch], bird: Bird) -> Bool {
+  every a in 0..perches.size {
+    every b in 0..perches.size { a == b or a == bird or b == bird or perches[a] != perches[b] }
+  }
+}
+
+// The hop ousts the bird that's in its way, if there is one, and no other.
+spec fn makes_room(perches: [Perch], hop: Hop) -> Bool {
+  match hop.ousted() {
+    some(holder) => holder != hop.bird and perches.get(holder) == hop.to
+    none => not perches.has(hop.to)
+  }
+}
+
+spec fn is_winnable(
+  order: PeckingOrder,
+  perches: [Perch],
+  landed: [Bool],
+  bird: Bird,
+  at: Perch,
+) -> Bool {
+  index = perches.find(at) else return true
+  holder = Bird.of(index) else return false
+  landed.get(holder) == false and flock.outweighs(order, perches, bird, holder, at)
+}
+
+fn can_win(order: PeckingOrder, perches: [Perch], landed: [Bool], bird: Bird, at: Perch) -> Bool {
+  claim result == is_winnable(order, perches, landed, bird, at)
+
+  holder = bird_at(perches, at) else return true
+  not landed[holder] and order.squabble(perches, bird, holder).outcome.challenger_won
+}
+
+// Decides where a displaced bird goes. `landed` marks the birds that have moved in this chain.
+fn next_hop(tree: Tree, order: PeckingOrder, perches: [Perch], landed: [Bool], bird: Bird) -> Hop {
+  claim result.bird == bird and result.to != tree.twig and makes_room(perches, result)
+  claim if result.ousted() is some(holder) { not landed[holder] }
+
+  // It can win the perch that it takes, and no nearby perch that it can win is better.
+  claim is_winnable(order, perches, landed, bird, result.to)
+  claim every perch in all_perches {
+    if perches[bird].is_near(perch)
+        and perch != tree.twig
+        and is_winnable(order, perches, landed, bird, perch) {
+      perches[bird].is_near(result.to) and tree.comfort(result.to) >= tree.comfort(perch)
+    }
+  }
+
+  from = perches[bird]
+  nearby = all_perches.filter(perch => from.is_near(perch) and perch != tree.twig)
+  winnable = nearby.filter(perch => can_win(order, perches, landed, bird, perch))
+  best = winnable.max_by(perch => tree.comfort(perch))
+  to = best else tree.refuge(from, perches)
+
+  better = nearby.filter(perch => best is none or tree.comfort(perch) > tree.comfort(to))
+  tried = better.sorted_by(perch => -tree.comfort(perch))
+  lost = tried.filter_map(perch => challenge(order, perches, landed, bird, perch))
+  Hop { bird, to, lost, won: challenge(order, perches, landed, bird, to) }
+}
+
+// Returns none if the perch is free, or if its holder has just landed and can't be challenged.
+fn challenge(
+  order: PeckingOrder,
+  perches: [Perch],
+  landed: [Bool],
+  bird: Bird,
+  at: Perch,
+) -> Squabble? {
+  holder = try bird_at(perches, at)
+  if landed[holder] { none } else { order.squabble(perches, bird, holder) }
+}
+
+// Makes the first hop, and all those that follow from it.
+fn follow(
+  tree: Tree,
+  order: PeckingOrder,
+  edit perches: List<Perch>,
+  take first: Hop,
+) -> List<Hop> {
+  proved require are_apart(perches) and not perches.has(tree.twig)
+  proved require makes_room(perches, first) and first.to != tree.twig
+  claim perches.size == old perches.size and are_apart(perches) and not perches.has(tree.twig)
+  claim terminates
+
+  var hops = List<Hop>(), hop = first, landed = List.filled(perches.size, false)
+  loop {
+    invariant perches.size == old perches.size and landed.size == perches.size
+    invariant are_apart_but(perches, hop.bird) and makes_room(perches, hop)
+    invariant not perches.has(tree.twig) and hop.to != tree.twig
+    invariant landed.get(hop.bird) != true
+    decreases landed.count(has_landed => not has_landed)
+
+    perches[hop.bird] = hop.to
+    landed[hop.bird] = true
+    hops.push(hop)
+    ousted = hop.ousted() else return hops
+    hop = next_hop(tree, order, perches, landed, ousted)
+  }
+}
+
+// Makes a bird leave its perch.
+pub fn displace(
+  tree: Tree,
+  order: PeckingOrder,
+  edit perches: List<Perch>,
+  bird: Bird,
+) -> List<Hop> {
+  proved require are_apart(perches) and not perches.has(tree.twig)
+  claim perches.size == old perches.size and are_apart(perches) and not perches.has(tree.twig)
+
+  first = next_hop(tree, order, perches, List.filled(perches.size, false), bird)
+  follow(tree, order, edit perches, first)
+}

@@ -1,0 +1,55 @@
+import random
+import ./fixtures { ada, bix, cal, dot, numbered, sample_tree }
+
+fn plain_order() -> PeckingOrder { PeckingOrder { ladder: [ada, bix, cal, dot] } }
+
+// Perches are given by their numbers in the sample tree.
+fn after_displacing(bird: Bird, numbers: [Int], order: PeckingOrder) -> List<Int> {
+  var perches = numbers.map(numbered)
+  _ = displace(sample_tree(), order, edit perches, bird)
+  perches.map(perch => sample_tree().comfort(perch))
+}
+
+test "each bird ousts the next, until one finds a free perch" {
+  expect after_displacing(ada, [8, 19, 20, 22], plain_order()) == [19, 20, 22, 23]
+}
+
+test "a bird tries the best perches first, and settles for one that it can win" {
+  var perches = [17, 11, 1, 2].map(numbered)
+  hop = displace(sample_tree(), plain_order(), edit perches, cal)[0]
+  expect hop.lost.map(squabble => squabble.outcome.winner().bird) == [ada, bix]
+  expect hop.to == numbered(2) and hop.ousted() == dot
+}
+
+test "a mate turns the chain another way" {
+  expect after_displacing(bix, [17, 1, 18, 7], plain_order()) == [17, 11, 18, 7]
+
+  paired = PeckingOrder { ..plain_order(), pairs: [(bix, cal)] }
+  expect after_displacing(bix, [17, 1, 18, 7], paired) == [16, 17, 18, 7]
+}
+
+test "a bird that can win nothing nearby flies further, but never to the twig" {
+  expect after_displacing(dot, [17, 11, 2, 1], plain_order()) == [17, 11, 2, 18]
+}
+
+test "a bird that has just landed isn't challenged" {
+  perches = [1, 7, 6, 17].map(numbered)
+  hop = next_hop(sample_tree(), plain_order(), perches, [false, false, false, true], ada)
+  expect hop == Hop { bird: ada, to: numbered(11) }
+}
+
+test "the hops of any chain tell what happened" (seed: u32, bird: Bird) {
+  var rng = random.new(seed)
+  ladder = rng.sample(List.filled_by(10, index => Bird(index)), 10)
+  order = PeckingOrder { ladder, pairs: [(0, 1), (2, 3), (4, 5), (6, 7), (8, 9)] }
+  start = rng.sample(all_perches.filter(perch => sample_tree().comfort(perch) > 8), 10)
+  var perches = copy start, replayed = copy start
+  for hop in displace(sample_tree(), order, edit perches, bird) {
+    expect replayed[hop.bird] == start[hop.bird] and hop.to != start[hop.bird]
+    expect hop.lost.all(squabble => squabble.outcome.loser().bird == hop.bird)
+    if hop.won is some(squabble) { expect squabble.outcome.winner().bird == hop.bird }
+    replayed[hop.bird] = hop.to
+  }
+
+  expect replayed == perches and Set.of(perches).size == 10
+}
