@@ -1,7 +1,5 @@
 import random
-import ./fixtures { ada, bix, cal, dot, numbered, sample_tree }
-
-fn plain_order() -> PeckingOrder { PeckingOrder { ladder: [ada, bix, cal, dot] } }
+import ./fixtures { ada, bix, cal, dot, numbered, plain_order, sample_tree }
 
 // Perches are given by their numbers in the sample tree.
 fn after_displacing(bird: Bird, numbers: [Int], order: PeckingOrder) -> List<Int> {

@@ -1,5 +1,6 @@
 // What the tests of several modules share.
-import ./flock { Bird }
+import ./day { Day }
+import ./flock { Bird, PeckingOrder }
 import ./tree { Branch, Perch, Spot, Tree }
 
 pub const ada: Bird = 0
@@ -25,4 +26,11 @@ pub fn sample_tree() -> Tree {
 pub fn numbered(comfort: Int) -> Perch {
   tree.all_perches.first_where(perch => sample_tree().comfort(perch) == comfort)
     else panic("no such perch")
+}
+
+pub fn plain_order() -> PeckingOrder { PeckingOrder { ladder: [ada, bix, cal, dot] } }
+
+// Ada, Bix, Cal and Dot sit on the perches that have these numbers.
+pub fn sample_day(numbers: [Int], you: Int) -> Day {
+  Day.new(sample_tree(), numbers.map(numbered), numbered(you))
 }

@@ -1,0 +1,125 @@
+// One day in a tree, turn by turn. A Day holds only what anyone can see. The pecking order is
+// passed to each turn, so the same rules can play out the truth or the player's guess.
+import ./chain
+import ./flock { Bird, PeckingOrder, Squabble, bird_at }
+import ./tree { Direction, Perch, Tree, all_perches }
+
+pub const turns_in_day = 60
+pub const cracks_needed = 3
+
+pub type Action = wait | sidle(Direction) | crack
+
+pub type Event =
+  | bickered(Squabble)
+  | cracked(Size)        // with the number of cracks so far
+  | chased(Bird, Perch)  // This bird drove her from the nut, to that perch.
+
+// `seen_from` is where she sat during the turn's squabbles.
+pub data Turn { events: List<Event>, seen_from: Perch }
+
+pub table Refusal | message: Str {
+  day_over        | "The day is over."
+  no_room         | "There's no free perch that way."
+  not_at_nut      | "You have to be on the twig to crack the nut."
+}
+
+pub type Day {
+  pub readonly tree: Tree,
+  pub readonly perches: List<Perch>,
+  pub readonly you: Perch,
+  pub readonly turn: Size = 0,
+  pub readonly cracks: Size = 0,
+}
+  // No two birds share a perch, and only she can land on the twig.
+  claim chain.are_apart(@perches) and not @perches.has(@you) and not @perches.has(@tree.twig)
+
+pub fn Day.new(tree: Tree, take perches: List<Perch>, you: Perch) -> Day {
+  require every a in 0..perches.size {
+    every b in 0..a { perches[a] != perches[b] }
+  }
+
+  require not perches.has(you) and not perches.has(tree.twig) and you != tree.twig
+
+  Day { tree, perches, you }
+}
+
+pub fn Day.birds(self) -> List<Bird> { List.filled_by(@perches.size, index => Bird(index)) }
+
+pub fn Day.is_won(self) -> Bool { @cracks >= cracks_needed }
+
+pub fn Day.is_over(self) -> Bool { @is_won() or @turn >= turns_in_day }
+
+pub fn Day.is_watching_nut(self, bird: Bird) -> Bool { @perches[bird].is_near(@tree.twig) }
+
+// A turn is quiet if there are none of these.
+pub fn Day.watchers(self) -> List<Bird> { @birds().filter(bird => @is_watching_nut(bird)) }
+
+// She ducks under any birds in her way, as far as the next free perch.
+pub fn Day.sidle_target(self, direction: Direction) -> Perch? {
+  claim if result is some(perch) { not @perches.has(perch) }
+
+  var perch = try @you.next(direction)
+  while @perches.has(perch) { perch = try perch.next(direction) }
+  perch
+}
+
+// Returns the challenger and the holder who will bicker this turn. Bickering sweeps from left to
+// right through every pair of neighbors, and they change roles with each sweep.
+pub fn Day.next_quarrel(self) -> (Bird, Bird)? {
+  birds = all_perches.filter_map(perch => bird_at(@perches, perch))
+  var pairs = List<(Bird, Bird)>()
+  for index, bird in birds {
+    for other in birds[index + 1..] {
+      if @perches[bird].is_near(@perches[other]) { pairs.push((bird, other)) }
+    }
+  }
+
+  if pairs.is_empty() { return none }
+  (left, right) = pairs[@turn % pairs.size]
+  if @turn / pairs.size % 2 == 0 { (left, right) } else { (right, left) }
+}
+
+pub fn Day.refusal(self, action: Action) -> Refusal? {
+  if @is_over() { return :day_over }
+
+  match action {
+    :wait => none
+    :sidle(direction) => if @sidle_target(direction) is none { :no_room } else { none }
+    :crack => if @you != @tree.twig { :not_at_nut } else { none }
+  }
+}
+
+pub fn Day.play(edit self, order: PeckingOrder, action: Action) -> Turn {
+  claim fails == ((old self).refusal(action) is not none)
+  claim if fails { identical(self, old self) }
+  claim @perches.size == old @perches.size
+
+  // Only cracking gets her further into the nut, and anything else loses her grip on it.
+  claim if succeeds {
+    @cracks == if action is :crack and @you == @tree.twig { old @cracks + 1 } else { 0 }
+  }
+
+  if @refusal(action) is some(reason) { fail reason }
+
+  var events = List<Event>()
+  @cracks = if action is :crack { @cracks + 1 } else { 0 }
+  match action {
+    :wait => {}
+    :sidle(direction) => @you = @sidle_target(direction) else panic("that would be refused")
+    :crack => events.push(:cracked(@cracks))
+  }
+
+  seen_from = @you
+  if @next_quarrel() is some((challenger, holder)) {
+    events.push(:bickered(order.squabble(@perches, challenger, holder)))
+  }
+
+  @turn += 1
+  if @you == @tree.twig and not @is_won() and @watchers().first() is some(watcher) {
+    @you = @tree.refuge(@you, @perches)
+    @cracks = 0
+    events.push(:chased(watcher, @you))
+  }
+
+  Turn { events, seen_from }
+}
