@@ -1,16 +1,22 @@
 // One day in a tree, turn by turn. A Day holds only what anyone can see. The pecking order is
 // passed to each turn, so the same rules can play out the truth or the player's guess.
-import ./chain
+import ./chain { Hop }
 import ./flock { Bird, PeckingOrder, Squabble, bird_at }
 import ./tree { Direction, Perch, Tree, all_perches }
 
 pub const turns_in_day = 60
 pub const cracks_needed = 3
+pub const preening_turns = 6
 
-pub type Action = wait | sidle(Direction) | crack
+pub type Action = wait | sidle(Direction) | crack | crowd(Bird)
+
+pub data Tricks { crowds: Size = 0 }
 
 pub type Event =
   | bickered(Squabble)
+  | crowded(Bird)
+  | hopped(Hop)
+  | bumped(Bird, Perch)  // This bird took her perch, and she went to that one.
   | cracked(Size)        // with the number of cracks so far
   | chased(Bird, Perch)  // This bird drove her from the nut, to that perch.
 
@@ -21,26 +27,31 @@ pub table Refusal | message: Str {
   day_over        | "The day is over."
   no_room         | "There's no free perch that way."
   not_at_nut      | "You have to be on the twig to crack the nut."
+  no_nerve        | "You haven't the nerve to crowd anyone."
+  not_neighbor    | "You have to be next to a bird to crowd it."
 }
 
 pub type Day {
   pub readonly tree: Tree,
   pub readonly perches: List<Perch>,
+  preening: List<Size>,  // how many more turns each bird will preen
   pub readonly you: Perch,
+  pub readonly tricks: Tricks,
   pub readonly turn: Size = 0,
   pub readonly cracks: Size = 0,
 }
   // No two birds share a perch, and only she can land on the twig.
   claim chain.are_apart(@perches) and not @perches.has(@you) and not @perches.has(@tree.twig)
 
-pub fn Day.new(tree: Tree, take perches: List<Perch>, you: Perch) -> Day {
+pub fn Day.new(tree: Tree, take perches: List<Perch>, you: Perch, tricks: Tricks) -> Day {
   require every a in 0..perches.size {
     every b in 0..a { perches[a] != perches[b] }
   }
 
   require not perches.has(you) and not perches.has(tree.twig) and you != tree.twig
 
-  Day { tree, perches, you }
+  preening = List.filled(perches.size, Size(0))
+  Day { tree, perches, preening, you, tricks }
 }
 
 pub fn Day.birds(self) -> List<Bird> { List.filled_by(@perches.size, index => Bird(index)) }
@@ -49,7 +60,14 @@ pub fn Day.is_won(self) -> Bool { @cracks >= cracks_needed }
 
 pub fn Day.is_over(self) -> Bool { @is_won() or @turn >= turns_in_day }
 
-pub fn Day.is_watching_nut(self, bird: Bird) -> Bool { @perches[bird].is_near(@tree.twig) }
+// A bird that has moved stops to preen, and has eyes for nothing else until it's done.
+pub fn Day.preening_left(self, bird: Bird) -> Size { @preening[bird] }
+
+pub fn Day.is_alert(self, bird: Bird) -> Bool { @preening[bird] == 0 }
+
+pub fn Day.is_watching_nut(self, bird: Bird) -> Bool {
+  @is_alert(bird) and @perches[bird].is_near(@tree.twig)
+}
 
 // A turn is quiet if there are none of these.
 pub fn Day.watchers(self) -> List<Bird> { @birds().filter(bird => @is_watching_nut(bird)) }
@@ -66,7 +84,7 @@ pub fn Day.sidle_target(self, direction: Direction) -> Perch? {
 // Returns the challenger and the holder who will bicker this turn. Bickering sweeps from left to
 // right through every pair of neighbors, and they change roles with each sweep.
 pub fn Day.next_quarrel(self) -> (Bird, Bird)? {
-  birds = all_perches.filter_map(perch => bird_at(@perches, perch))
+  birds = all_perches.filter_map(perch => bird_at(@perches, perch)).filter(bird => @is_alert(bird))
   var pairs = List<(Bird, Bird)>()
   for index, bird in birds {
     for other in birds[index + 1..] {
@@ -86,6 +104,9 @@ pub fn Day.refusal(self, action: Action) -> Refusal? {
     :wait => none
     :sidle(direction) => if @sidle_target(direction) is none { :no_room } else { none }
     :crack => if @you != @tree.twig { :not_at_nut } else { none }
+    :crowd(_) if @tricks.crowds == 0 => :no_nerve
+    :crowd(bird) if @perches.get(bird) is some(perch) and @you.is_near(perch) => none
+    :crowd(_) => :not_neighbor
   }
 }
 
@@ -101,20 +122,19 @@ pub fn Day.play(edit self, order: PeckingOrder, action: Action) -> Turn {
 
   if @refusal(action) is some(reason) { fail reason }
 
-  var events = List<Event>()
   @cracks = if action is :crack { @cracks + 1 } else { 0 }
-  match action {
-    :wait => {}
-    :sidle(direction) => @you = @sidle_target(direction) else panic("that would be refused")
-    :crack => events.push(:cracked(@cracks))
+  if action is :sidle(direction) {
+    @you = @sidle_target(direction) else panic("that would be refused")
   }
 
   seen_from = @you
-  if @next_quarrel() is some((challenger, holder)) {
-    events.push(:bickered(order.squabble(@perches, challenger, holder)))
+  var events = match action {
+    :wait | :sidle(_) => @bicker(order)
+    :crack => @bicker(order) + [:cracked(@cracks)]
+    :crowd(bird) => @crowd(order, bird)
   }
 
-  @turn += 1
+  @pass_time(events)
   if @you == @tree.twig and not @is_won() and @watchers().first() is some(watcher) {
     @you = @tree.refuge(@you, @perches)
     @cracks = 0
@@ -122,4 +142,35 @@ pub fn Day.play(edit self, order: PeckingOrder, action: Action) -> Turn {
   }
 
   Turn { events, seen_from }
+}
+
+fn Day.bicker(self, order: PeckingOrder) -> List<Event> {
+  (challenger, holder) = @next_quarrel() else return []
+  [:bickered(order.squabble(@perches, challenger, holder))]
+}
+
+fn Day.crowd(edit self, order: PeckingOrder, bird: Bird) -> List<Event> {
+  @tricks.crowds -= 1
+  hops = chain.displace(@tree, order, edit @perches, bird)
+  [Event.crowded(bird)] + hops.map(hop => Event.hopped(hop)) + give_way(@tree, @perches, edit @you)
+}
+
+// She loses every argument, so a chain may end with a bird on her perch.
+fn give_way(tree: Tree, perches: [Perch], edit you: Perch) -> List<Event> {
+  claim not perches.has(you)
+
+  bird = bird_at(perches, you) else return []
+  you = tree.refuge(you, perches)
+  [:bumped(bird, you)]
+}
+
+fn Day.pass_time(edit self, events: [Event]) {
+  @turn += 1
+  for edit turns in @preening {
+    if turns > 0 { turns -= 1 }
+  }
+
+  for event in events {
+    if event is :hopped(hop) { @preening[hop.bird] = preening_turns }
+  }
 }

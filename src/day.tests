@@ -46,3 +46,38 @@ test "dusk falls after sixty turns" {
   for _ in 0..60 { _ = day.play(plain_order(), :wait) }
   expect day.is_over() and not day.is_won()
 }
+
+test "she can crowd only a neighbor, and only while her nerve lasts" {
+  var day = sample_day([8, 6, 20, 22], you: 7)
+  expect day.play(plain_order(), :crowd(each(cal, Bird(9)))) fails :not_neighbor
+  _ = day.play(plain_order(), :crowd(ada))
+  expect day.play(plain_order(), :crowd(bix)) fails :no_nerve
+}
+
+test "a crowded bird takes her perch if that's the best" {
+  var day = sample_day([1, 7, 4, 6], you: 17)
+  turn = day.play(plain_order(), :crowd(ada))
+  expect turn.events.last() == :bumped(ada, numbered(18))
+  expect day.you == numbered(18) and turn.seen_from == numbered(17)
+}
+
+test "a chain through the watchers buys six quiet turns, and no more" {
+  var day = sample_day([8, 19, 20, 22], you: 14)
+  expect day.watchers() == [bix, cal, dot]
+  _ = day.play(plain_order(), :crowd(ada))
+  expect day.watchers().is_empty()
+
+  wasted = each(0..=2)
+  for _ in 0..wasted { _ = day.play(plain_order(), :wait) }
+  for action in [Action.sidle(:left), :sidle(:up), :crack, :crack] {
+    _ = day.play(plain_order(), action)
+  }
+
+  if wasted == 2 {
+    expect day.cracks == 0
+    expect day.play(plain_order(), :crack) fails :not_at_nut
+  } else {
+    _ = day.play(plain_order(), :crack)
+    expect day.is_won()
+  }
+}
