@@ -133,3 +133,29 @@ pub fn displace(
   first = next_hop(tree, order, perches, List.filled(perches.size, false), bird)
   follow(tree, order, edit perches, first)
 }
+
+// What came of a scrap: the challenges for it that failed, and then the chain, if one succeeded.
+pub data Scramble { lost: List<Squabble>, hops: List<Hop> }
+
+// The tempted birds try for the perch in turn, and the first that can win it moves there.
+pub fn lure(
+  tree: Tree,
+  order: PeckingOrder,
+  edit perches: List<Perch>,
+  tempted: [Bird],
+  to: Perch,
+) -> Scramble {
+  proved require are_apart(perches) and not perches.has(tree.twig)
+  require to != tree.twig
+  claim perches.size == old perches.size and are_apart(perches) and not perches.has(tree.twig)
+
+  landed = List.filled(perches.size, false)
+  winner = tempted.find_where(bird => can_win(order, perches, landed, bird, to))
+  losers = tempted[..(winner else tempted.size)]
+  lost = losers.filter_map(bird => challenge(order, perches, landed, bird, to))
+  index = winner else return Scramble { lost, hops: [] }
+
+  bird = tempted[index]
+  first = Hop { bird, to, won: challenge(order, perches, landed, bird, to) }
+  Scramble { lost, hops: follow(tree, order, edit perches, first) }
+}

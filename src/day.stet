@@ -8,13 +8,15 @@ pub const turns_in_day = 60
 pub const cracks_needed = 3
 pub const preening_turns = 6
 
-pub type Action = wait | sidle(Direction) | crack | crowd(Bird)
+pub type Action = wait | sidle(Direction) | crack | crowd(Bird) | drop_scrap(Perch)
 
-pub data Tricks { crowds: Size = 0 }
+pub data Tricks { crowds: Size = 0, scraps: Size = 0 }
 
 pub type Event =
   | bickered(Squabble)
   | crowded(Bird)
+  | dropped(Perch)
+  | begged(Squabble)  // A bird tried for the scrap, and lost.
   | hopped(Hop)
   | bumped(Bird, Perch)  // This bird took her perch, and she went to that one.
   | cracked(Size)        // with the number of cracks so far
@@ -29,6 +31,9 @@ pub table Refusal | message: Str {
   not_at_nut      | "You have to be on the twig to crack the nut."
   no_nerve        | "You haven't the nerve to crowd anyone."
   not_neighbor    | "You have to be next to a bird to crowd it."
+  no_scraps       | "You have no scrap to drop."
+  out_of_range    | "A scrap can't be dropped there."
+  nobody_tempted  | "No bird would notice a scrap there."
 }
 
 pub type Day {
@@ -97,6 +102,18 @@ pub fn Day.next_quarrel(self) -> (Bird, Bird)? {
   if @turn / pairs.size % 2 == 0 { (left, right) } else { (right, left) }
 }
 
+// A scrap can go on any other perch that she can see, unless that's above her or is the twig.
+fn Day.can_drop_on(self, perch: Perch) -> Bool {
+  @you.can_see(perch) and perch.branch >= @you.branch and perch != @you and perch != @tree.twig
+}
+
+// Returns the birds that would try for a scrap. The one on the poorest perch is the hungriest, and
+// goes first.
+fn Day.tempted_by(self, scrap: Perch) -> List<Bird> {
+  neighbors = @birds().filter(bird => @is_alert(bird) and @perches[bird].is_near(scrap))
+  neighbors.sorted_by(bird => @tree.comfort(@perches[bird]))
+}
+
 pub fn Day.refusal(self, action: Action) -> Refusal? {
   if @is_over() { return :day_over }
 
@@ -107,6 +124,9 @@ pub fn Day.refusal(self, action: Action) -> Refusal? {
     :crowd(_) if @tricks.crowds == 0 => :no_nerve
     :crowd(bird) if @perches.get(bird) is some(perch) and @you.is_near(perch) => none
     :crowd(_) => :not_neighbor
+    :drop_scrap(_) if @tricks.scraps == 0 => :no_scraps
+    :drop_scrap(perch) if not @can_drop_on(perch) => :out_of_range
+    :drop_scrap(perch) => if @tempted_by(perch).is_empty() { :nobody_tempted } else { none }
   }
 }
 
@@ -118,6 +138,12 @@ pub fn Day.play(edit self, order: PeckingOrder, action: Action) -> Turn {
   // Only cracking gets her further into the nut, and anything else loses her grip on it.
   claim if succeeds {
     @cracks == if action is :crack and @you == @tree.twig { old @cracks + 1 } else { 0 }
+  }
+
+  // She's never left on the twig, where she could crack, while a bird beside it is alert.
+  claim if @cracks > old @cracks { old @you == @tree.twig }
+  claim if succeeds and @you == @tree.twig and @cracks < 3 {
+    every bird, perch in @perches { not perch.is_near(@tree.twig) or @preening.get(bird) != 0 }
   }
 
   if @refusal(action) is some(reason) { fail reason }
@@ -132,6 +158,7 @@ pub fn Day.play(edit self, order: PeckingOrder, action: Action) -> Turn {
     :wait | :sidle(_) => @bicker(order)
     :crack => @bicker(order) + [:cracked(@cracks)]
     :crowd(bird) => @crowd(order, bird)
+    :drop_scrap(perch) => @drop_scrap(order, perch)
   }
 
   @pass_time(events)
@@ -153,6 +180,15 @@ fn Day.crowd(edit self, order: PeckingOrder, bird: Bird) -> List<Event> {
   @tricks.crowds -= 1
   hops = chain.displace(@tree, order, edit @perches, bird)
   [Event.crowded(bird)] + hops.map(hop => Event.hopped(hop)) + give_way(@tree, @perches, edit @you)
+}
+
+fn Day.drop_scrap(edit self, order: PeckingOrder, perch: Perch) -> List<Event> {
+  @tricks.scraps -= 1
+  tempted = @tempted_by(perch)
+  scramble = chain.lure(@tree, order, edit @perches, tempted, perch)
+  begging = scramble.lost.map(squabble => Event.begged(squabble))
+  hops = scramble.hops.map(hop => Event.hopped(hop))
+  [Event.dropped(perch)] + begging + hops + give_way(@tree, @perches, edit @you)
 }
 
 // She loses every argument, so a chain may end with a bird on her perch.

@@ -81,3 +81,37 @@ test "a chain through the watchers buys six quiet turns, and no more" {
     expect day.is_won()
   }
 }
+
+test "a scrap on a free perch draws the neighbor from the poorest perch" {
+  var day = sample_day([19, 17, 4, 7], you: 11)
+  _ = day.play(plain_order(), :drop_scrap(numbered(3)))
+  expect day.perches == [19, 3, 4, 7].map(numbered)
+  expect day.play(plain_order(), :drop_scrap(numbered(18))) fails :no_scraps
+}
+
+test "the first bird that can beat the holder takes the scrap, and starts a chain" {
+  var day = sample_day([15, 18, 2, 20], you: 11)
+  turn = day.play(plain_order(), :drop_scrap(numbered(18)))
+  expect turn.events[1] is :begged(squabble) and squabble.outcome.loser().bird == cal
+  expect day.perches == [18, 20, 2, 22].map(numbered)
+}
+
+test "a scrap is wasted if nobody can beat the holder" {
+  var day = sample_day([18, 15, 2, 20], you: 11)
+  _ = day.play(plain_order(), :drop_scrap(numbered(18)))
+  expect day.perches == [18, 15, 2, 20].map(numbered)
+  expect day.tricks.scraps == 0 and day.watchers() == [ada, dot]
+}
+
+test "a scrap can't go up, out of sight, on the twig, on her own perch or unnoticed" {
+  var day = sample_day([23, 15, 19, 20], you: 10)
+  expect day.play(plain_order(), :drop_scrap(numbered(each(9, 19, 1, 0, 10)))) fails :out_of_range
+  expect day.play(plain_order(), :drop_scrap(numbered(11))) fails :nobody_tempted
+}
+
+test "preening birds ignore scraps, and don't bicker" {
+  var day = sample_day([8, 19, 20, 22], you: 14)
+  _ = day.play(plain_order(), :crowd(ada))
+  expect day.play(plain_order(), :drop_scrap(numbered(15))) fails :nobody_tempted
+  expect day.next_quarrel() is none
+}

@@ -32,5 +32,5 @@ pub fn plain_order() -> PeckingOrder { PeckingOrder { ladder: [ada, bix, cal, do
 
 // Ada, Bix, Cal and Dot sit on the perches that have these numbers.
 pub fn sample_day(numbers: [Int], you: Int) -> Day {
-  Day.new(sample_tree(), numbers.map(numbered), numbered(you), Tricks { crowds: 1 })
+  Day.new(sample_tree(), numbers.map(numbered), numbered(you), Tricks { crowds: 1, scraps: 1 })
 }
