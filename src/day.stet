@@ -25,6 +25,16 @@ pub type Event =
 // `seen_from` is where she sat during the turn's squabbles.
 pub data Turn { events: List<Event>, seen_from: Perch }
 
+pub fn Turn.squabbles(self) -> List<Squabble> { @events.flat_map(event => event.squabbles()) }
+
+fn Event.squabbles(self) -> List<Squabble> {
+  match self {
+    :bickered(squabble) | :begged(squabble) => [squabble]
+    :hopped(hop) => if hop.won is some(won) { hop.lost + [won] } else { hop.lost }
+    :crowded(_) | :dropped(_) | :bumped(_, _) | :cracked(_) | :chased(_, _) => []
+  }
+}
+
 pub table Refusal | message: Str {
   day_over        | "The day is over."
   no_room         | "There's no free perch that way."

@@ -1,0 +1,54 @@
+// What the player has witnessed, and the pecking order that she has penciled in from it.
+import ./day { Turn }
+import ./flock { Bird, Outcome, PeckingOrder }
+
+pub type Notebook {
+  pub readonly results: List<Outcome> = [],  // each one once, the oldest first
+  pub readonly ladder: List<Bird>,           // her guess, the top bird first
+}
+
+pub fn Notebook.new(take birds: List<Bird>) -> Notebook {
+  claim result.results.is_empty()
+
+  Notebook { ladder: birds }
+}
+
+pub fn Notebook.record(edit self, turn: Turn) {
+  // It gains the results of the squabbles that she could see, gains no other, and loses none.
+  claim every outcome: Outcome {
+    @results.has(outcome)
+      == ((old @results).has(outcome) or any squabble in turn.squabbles() {
+        squabble.outcome == outcome and turn.seen_from.can_see(squabble.perch)
+      })
+  }
+
+  for squabble in turn.squabbles() {
+    if turn.seen_from.can_see(squabble.perch) { @results.push_unique(squabble.outcome) }
+  }
+}
+
+pub fn Notebook.swap_rungs(edit self, first: Size, second: Size) {
+  claim @results == old @results
+
+  @ladder.swap(first, second)
+}
+
+// Her ladder, with the mates that she has seen back each other up.
+pub fn Notebook.guess(self) -> PeckingOrder {
+  var pairs = List<(Bird, Bird)>()
+  for outcome in @results {
+    for side in [outcome.challenger, outcome.holder] {
+      if side.ally is some(ally) {
+        pairs.push_unique((min(side.bird, ally), max(side.bird, ally)))
+      }
+    }
+  }
+
+  PeckingOrder { ladder: @ladder, pairs }
+}
+
+// Returns the results that would have gone the other way if her guess were right.
+pub fn Notebook.misfits(self) -> List<Outcome> {
+  guess = @guess()
+  @results.filter(seen => guess.beats(seen.challenger, seen.holder) != seen.challenger_won)
+}

@@ -1,0 +1,46 @@
+import ./fixtures { ada, bix, cal, dot, plain_order, sample_day }
+import ./flock { Side }
+
+// Ada, Bix and Cal sit together at the right of the tree.
+fn after_watching(order: PeckingOrder, you: Int) -> Notebook {
+  var today = sample_day([8, 7, 6, 9], you)
+  var notebook = Notebook.new(today.birds())
+  for _ in 0..20 { notebook.record(today.play(order, :wait)) }
+  notebook
+}
+
+test "a squabble out of sight isn't recorded, and gives away no mates" {
+  notebook = after_watching(PeckingOrder { ..plain_order(), pairs: [(bix, cal)] }, you: 1)
+  expect notebook.results.is_empty() and notebook.guess().pairs.is_empty()
+}
+
+test "it's the contested perch that has to be in sight" {
+  notebook = after_watching(plain_order(), you: 3)
+  expect notebook.results.map(outcome => outcome.holder.bird) == [ada, ada]
+}
+
+test "a result that's seen again is listed once" {
+  expect after_watching(plain_order(), you: 14).results.size == 6
+}
+
+test "only the part of a chain that's in sight is recorded" {
+  var today = sample_day([8, 19, 20, 22], you: 7)
+  var notebook = Notebook.new(today.birds())
+  turn = today.play(plain_order(), :crowd(ada))
+  notebook.record(turn)
+  expect turn.squabbles().size == 3
+  expect notebook.results.map(outcome => outcome.loser()) == [Side { bird: bix }]
+}
+
+test "mates are learned by seeing one back up the other" {
+  order = PeckingOrder { ..plain_order(), pairs: [(bix, cal)] }
+  notebook = after_watching(order, you: 14)
+  expect notebook.guess() == order and notebook.misfits().is_empty()
+}
+
+test "a result is a misfit until the ladder explains it" {
+  var notebook = after_watching(PeckingOrder { ladder: [bix, ada, cal, dot] }, you: 14)
+  expect notebook.misfits().map(outcome => outcome.winner().bird) == [bix, bix]
+  notebook.swap_rungs(0, 1)
+  expect notebook.misfits().is_empty()
+}
