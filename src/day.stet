@@ -71,6 +71,10 @@ pub fn Day.new(tree: Tree, take perches: List<Perch>, you: Perch, tricks: Tricks
 
 pub fn Day.birds(self) -> List<Bird> { List.filled_by(@perches.size, index => Bird(index)) }
 
+fn Day.birds_from_left(self) -> List<Bird> {
+  all_perches.filter_map(perch => bird_at(@perches, perch))
+}
+
 pub fn Day.is_won(self) -> Bool { @cracks >= cracks_needed }
 
 pub fn Day.is_over(self) -> Bool { @is_won() or @turn >= turns_in_day }
@@ -99,7 +103,7 @@ pub fn Day.sidle_target(self, direction: Direction) -> Perch? {
 // Returns the challenger and the holder who will bicker this turn. Bickering sweeps from left to
 // right through every pair of neighbors, and they change roles with each sweep.
 pub fn Day.next_quarrel(self) -> (Bird, Bird)? {
-  birds = all_perches.filter_map(perch => bird_at(@perches, perch)).filter(bird => @is_alert(bird))
+  birds = @birds_from_left().filter(bird => @is_alert(bird))
   var pairs = List<(Bird, Bird)>()
   for index, bird in birds {
     for other in birds[index + 1..] {
@@ -138,6 +142,15 @@ pub fn Day.refusal(self, action: Action) -> Refusal? {
     :drop_scrap(perch) if not @can_drop_on(perch) => :out_of_range
     :drop_scrap(perch) => if @tempted_by(perch).is_empty() { :nobody_tempted } else { none }
   }
+}
+
+pub fn Day.possible_crowds(self) -> List<Action> {
+  crowds = @birds_from_left().map(bird => Action.crowd(bird))
+  crowds.filter(action => @refusal(action) is none)
+}
+
+pub fn Day.possible_scraps(self) -> List<Action> {
+  all_perches.map(perch => Action.drop_scrap(perch)).filter(action => @refusal(action) is none)
 }
 
 pub fn Day.play(edit self, order: PeckingOrder, action: Action) -> Turn {

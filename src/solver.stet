@@ -1,0 +1,66 @@
+// Finds ways to win a day, for someone who knows the pecking order. It plays by the real rules, but
+// tries only the shortest walk to each perch and never waits, so it may miss some.
+import ./day { Action, Day, Tricks }
+import ./flock { PeckingOrder }
+import ./tree { Direction }
+
+// Some actions, and the day that they lead to.
+pub data Line { day: Day, actions: List<Action> = [], longest_chain: Size = 0 }
+
+// Returns none if the action is refused.
+fn Line.then(self, order: PeckingOrder, action: Action) -> Line? {
+  var next = @day
+  turn = next.play(order, action) catch _ { return none }
+  hops = turn.events.count(event => event is :hopped(_))
+  Line { day: next, actions: @actions + [action], longest_chain: max(@longest_chain, hops) }
+}
+
+// Returns a shortest walk to each perch that she can get to, starting with her own.
+fn Line.walks(self, order: PeckingOrder) -> List<Line> {
+  var found: List<Line> = [self], explored = 0
+  while explored < found.size {
+    for direction in Direction.all {
+      walk = found[explored].then(order, :sidle(direction)) else continue
+      if found.all(known => known.day.you != walk.day.you) { found.push(walk) }
+    }
+
+    explored += 1
+  }
+
+  found
+}
+
+fn Line.dash_for_nut(self, order: PeckingOrder) -> Line? {
+  if not @day.watchers().is_empty() { return none }
+
+  walks = @walks(order)
+  var line = copy try walks.first_where(walk => walk.day.you == walk.day.tree.twig)
+  while not line.day.is_won() { line = try line.then(order, :crack) }
+  line
+}
+
+fn Line.wins(self, order: PeckingOrder) -> List<Line> {
+  if @dash_for_nut(order) is some(win) { return [win] }
+  if @day.tricks == Tricks {} { return [] }
+
+  var wins = List<Line>()
+  for walk in @walks(order) {
+    for trick in walk.day.possible_crowds() + walk.day.possible_scraps() {
+      line = walk.then(order, trick) else panic("a possible trick isn't refused")
+      wins.append(line.wins(order))
+    }
+  }
+
+  wins
+}
+
+pub fn wins(dawn: Day, order: PeckingOrder) -> List<Line> { Line { day: dawn }.wins(order) }
+
+pub fn is_winning(dawn: Day, order: PeckingOrder, plan: [Action]) -> Bool {
+  var today = copy dawn
+  for action in plan {
+    _ = today.play(order, action) catch _ { return false }
+  }
+
+  today.is_won()
+}
