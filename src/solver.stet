@@ -9,10 +9,10 @@ pub data Line { day: Day, actions: List<Action> = [], longest_chain: Size = 0 }
 
 // Returns none if the action is refused.
 fn Line.then(self, order: PeckingOrder, action: Action) -> Line? {
-  var next = @day
+  var next = copy @day
   turn = next.play(order, action) catch _ { return none }
   hops = turn.events.count(event => event is :hopped(_))
-  Line { day: next, actions: @actions + [action], longest_chain: max(@longest_chain, hops) }
+  Line { day: next, actions: copy @actions + [action], longest_chain: max(@longest_chain, hops) }
 }
 
 // Returns a shortest walk to each perch that she can get to, starting with her own.

@@ -1,0 +1,95 @@
+// Makes a tree and its flock from a seed, by drawing them at random until one is a good puzzle.
+import random { Rng }
+import ./day { Action, Day, Tricks }
+import ./flock { Bird, PeckingOrder }
+import ./solver
+import ./tree { Perch, Tree, all_perches, branch_count, spot_count }
+
+// `chain` is the fewest birds that the winning chain may move.
+pub table Stage | title: Str | birds: Size | watchers: Size | pairs: Size | crowds: Size
+    | scraps: Size | chain: Size {
+  palm       | "Palm"       | 5  | 3 | 0 | 1 | 0 | 4
+  cashew     | "Cashew"     | 6  | 3 | 0 | 0 | 1 | 4
+  almendro   | "Almendro"   | 8  | 4 | 2 | 1 | 0 | 5
+  sapucaia   | "Sapucaia"   | 9  | 6 | 2 | 1 | 1 | 4
+  brazil_nut | "Brazil nut" | 10 | 7 | 3 | 1 | 1 | 5
+}
+
+pub type TreeNumber = Int where it >= 1
+
+// The forest has no end, and the trees after the last stage are all of its kind.
+pub fn stage_of(number: TreeNumber) -> Stage { Stage.all[min(number, Stage.all.size) - 1] }
+
+// With more first tricks than this that lead to a win, guessing would do as well as watching.
+const max_winning_openings = 2
+
+pub data Puzzle { dawn: Day, order: PeckingOrder, solution: List<Action> }
+
+pub fn generate(seed: u32, number: TreeNumber) -> Puzzle {
+  claim solver.is_winning(result.dawn, result.order, result.solution)
+
+  stage = stage_of(number)
+  var rng = random.stream(seed, number)
+  loop {
+    dawn = random_dawn(stage, edit rng)
+    order = random_order(stage, dawn, edit rng)
+    solution = good_solution(stage, dawn, order) else continue
+    if solver.is_winning(dawn, order, solution) { return Puzzle { dawn, order, solution } }
+  }
+}
+
+// Returns none if the day is too hard, too easy, or can be planned without watching the flock.
+fn good_solution(stage: Stage, dawn: Day, order: PeckingOrder) -> List<Action>? {
+  wins = solver.wins(dawn, order)
+  if wins.any(win => win.longest_chain < stage.chain or win.day.tricks != Tricks {}) { return none }
+
+  openings = Set.of(wins.filter_map(win => first_trick(win.actions)))
+  if openings.size > max_winning_openings { return none }
+
+  plan = (try wins.min_by(win => win.actions.size)).actions
+  naive = PeckingOrder { ladder: if stage.pairs == 0 { dawn.birds() } else { order.ladder } }
+  if solver.is_winning(dawn, naive, plan) { none } else { plan }
+}
+
+pub fn first_trick(plan: [Action]) -> Action? {
+  plan.first_where(action => action is :crowd(_) | :drop_scrap(_))
+}
+
+// The better perches tend to be closer to the nut, so chains tend to run through its watchers.
+fn random_tree(edit rng: Rng) -> Tree {
+  twig = Perch { branch: rng.between(1, branch_count - 2), spot: rng.between(1, spot_count - 2) }
+  perches = all_perches.filter(perch => perch != twig)
+  scored = perches.map(perch => (perch, rng.below(100) - 50 * twig.distance(perch)))
+
+  var comforts = [[u8(0); spot_count]; branch_count]
+  for index, (perch, _) in scored.sorted_by(entry => entry.1) {
+    comforts[perch.branch][perch.spot] = u8(index + 1)
+  }
+
+  Tree { comforts, twig }
+}
+
+fn random_dawn(stage: Stage, edit rng: Rng) -> Day {
+  home = random_tree(edit rng)
+  var perches = rng.sample(all_perches.filter(perch => perch.is_near(home.twig)), stage.watchers)
+
+  // Each of the others, and last of all the player, sits beside another bird if there's room.
+  while perches.size <= stage.birds {
+    var free = all_perches.filter(perch => perch.distance(home.twig) > 1 and not perches.has(perch))
+    rng.shuffle(edit free)
+    beside_a_bird = free.first_where(perch => perches.any(other => other.is_near(perch)))
+    perches.push(beside_a_bird else free[0])
+  }
+
+  you = perches.remove(stage.birds)
+  rng.shuffle(edit perches)
+  Day.new(home, perches, you, Tricks { crowds: stage.crowds, scraps: stage.scraps })
+}
+
+fn random_order(stage: Stage, dawn: Day, edit rng: Rng) -> PeckingOrder {
+  mated = rng.sample(dawn.birds(), 2 * stage.pairs)
+  PeckingOrder {
+    ladder: rng.sample(dawn.birds(), stage.birds),
+    pairs: mated.chunks(2).map(pair => (pair[0], pair[1])),
+  }
+}

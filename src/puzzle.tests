@@ -1,0 +1,32 @@
+test "a tree starts with its nut watched, and its solution wins with time left to watch" {
+  set_time_limit(120s)
+  number = each(1..=6)
+  made = generate(u32(each(0..3)), number)
+  stage = stage_of(number)
+  expect made.dawn.watchers().size == stage.watchers
+  expect made.order.ladder.sorted() == made.dawn.birds() and made.order.pairs.size == stage.pairs
+
+  var today = copy made.dawn
+  for action in made.solution { _ = today.play(made.order, action) }
+  expect today.is_won() and today.turn <= 20 and today.tricks == Tricks {}
+}
+
+test "a seed always gives the same tree" {
+  expect generate(7, 1) == generate(7, 1) and generate(7, 1) != generate(8, 1)
+}
+
+test "no tree can be won without a trick" (seed: u32, stage: Stage, actions: List<Action>) {
+  var rng = random.new(seed)
+  var today = random_dawn(stage, edit rng)
+  order = random_order(stage, today, edit rng)
+  for action in actions.filter(action => action is :wait | :sidle(_) | :crack) {
+    _ = today.play(order, action) catch _ { continue }
+    expect today.cracks == 0
+  }
+}
+
+// Now and then all the watchers sit along the tree's edge, with no room beside them.
+test "there's always a perch for every bird" {
+  var rng = random.new(0)
+  for _ in 0..2000 { expect random_dawn(:cashew, edit rng).perches.size == 6 }
+}
