@@ -1,0 +1,70 @@
+// Puts events into words. It tells nothing of a squabble that she couldn't see.
+import ./chain { Hop }
+import ./day { Action, Event, cracks_needed }
+import ./flock { Outcome }
+import ./ink { Phrase, name, say }
+import ./tree { Perch, Tree }
+
+// "Held off" marks a result that may have been a tie, which takes an ally on one side or the other.
+pub fn result(outcome: Outcome) -> Phrase {
+  has_ally = outcome.challenger.ally is not none or outcome.holder.ally is not none
+  verb = if has_ally and not outcome.challenger_won { " held off " } else { " beat " }
+  ink.side(outcome.winner()) + say(verb) + ink.side(outcome.loser())
+}
+
+pub fn action(home: Tree, deed: Action) -> Phrase {
+  match deed {
+    :wait => say("wait")
+    :sidle(direction) => say("sidle {direction.name}")
+    :crack => say("crack the nut")
+    :crowd(bird) => say("crowd ") + name(bird)
+    :drop_scrap(perch) => say("drop a scrap on {home.comfort(perch)}")
+  }
+}
+
+pub fn tell(home: Tree, seen_from: Perch, event: Event) -> Phrase {
+  match event {
+    :bickered(squabble) if seen_from.can_see(squabble.perch) =>
+      say("Squabble! ") + result(squabble.outcome) + say(".")
+    :bickered(_) => say("Squawks from behind the leaves. You can't see who gave way.", ink.faint)
+    :crowded(bird) => say("You lean on ") + name(bird) + say(", who leaves in a huff.")
+    :dropped(perch) => say("You drop a scrap on {home.comfort(perch)}.")
+    :begged(squabble) => ink.side(squabble.outcome.challenger)
+      + say(" wants it, but gives way to ")
+      + ink.side(squabble.outcome.holder)
+      + say(".")
+    :hopped(hop) => tell_hop(home, seen_from, hop)
+    :bumped(bird, to) =>
+      name(bird) + say(" lands on your toes. You give way, to {home.comfort(to)}.")
+    :cracked(count) if count == cracks_needed => say("CRACK! The shell falls open.", ink.gold)
+    :cracked(count) => say("You bite down, and the shell creaks: {count} of {cracks_needed}.")
+    :chased(bird, to) =>
+      name(bird) + say(" sees you at the nut, and chases you off to {home.comfort(to)}.")
+  }
+}
+
+fn tell_hop(home: Tree, seen_from: Perch, hop: Hop) -> Phrase {
+  var line = name(hop.bird)
+  losses = hop.lost.filter(squabble => seen_from.can_see(squabble.perch))
+  if not losses.is_empty() {
+    line += say(" gives way to ")
+      + ink.series(losses.map(loss => victor(loss.outcome)))
+      + say(", then")
+  }
+
+  number = home.comfort(hop.to)
+  if not seen_from.can_see(hop.to) {
+    return line + say(" flaps off to {number}, behind the leaves.")
+  }
+
+  win = hop.won else return line + say(" settles on {number}.")
+
+  line += say(" ousts ") + ink.side(win.outcome.holder) + say(" from {number}")
+  if win.outcome.challenger.ally is some(ally) { line += say(", backed by ") + name(ally) }
+  line + say(".")
+}
+
+fn victor(loss: Outcome) -> Phrase {
+  ally = loss.challenger.ally else return ink.side(loss.holder)
+  ink.side(loss.holder) + say(" (despite ") + name(ally) + say(")")
+}
