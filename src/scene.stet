@@ -1,0 +1,71 @@
+// Draws the tree and its birds.
+import extra/tui { Frame, Style }
+import ./day { Day }
+import ./flock { Bird }
+import ./ink
+import ./tree { Perch, all_perches, branch_count, spot_count }
+
+// Each perch has a cell, with two rows for a bird and one for the branch.
+const cell_width = 9
+const cell_height = 3
+pub const width = cell_width * spot_count
+pub const height = cell_height * branch_count
+
+const bark = Style { color: :numbered(130) }
+const leaves = Style { color: :numbered(28) }
+const foliage: List<Text> = [" .&%&.   ", "   ,%&%, ", "  &%.&%  "]
+const nut_by_cracks: List<Text> = ["(@@)", "(@/)", "(//)", `\__/`]
+
+pub data Scene { day: Day }
+
+pub fn Scene.of(today: Day) -> Scene { Scene { day: today } }
+
+pub fn Scene.draw(self, edit frame: Frame) {
+  for perch in all_perches { @draw_perch(edit frame, perch) }
+  for bird in @day.birds() { @draw_bird(edit frame, bird) }
+  put(edit frame, @day.you, 1, 1, ",o>", ink.strong)
+  put(edit frame, @day.you, 5, 1, "you", Style { bold: true, reverse: true })
+}
+
+fn put(edit frame: Frame, cell: Perch, column: Int, row: Int, text: Str, style: Style) {
+  frame.put(cell.spot * cell_width + column, cell.branch * cell_height + row, text, style)
+}
+
+fn Scene.draw_perch(self, edit frame: Frame, perch: Perch) {
+  if perch == @day.tree.twig {
+    put(edit frame, perch, 0, 2, "╌".repeat(cell_width), leaves)
+    put(edit frame, perch, 3, 2, nut_by_cracks[@day.cracks], ink.gold)
+    return
+  }
+
+  in_sight = @day.you.can_see(perch)
+  (wood, wood_style) = if in_sight { ("━", bark) } else { ("─", leaves) }
+  put(edit frame, perch, 0, 2, wood.repeat(cell_width), wood_style)
+  put(edit frame, perch, 5, 2, "{@day.tree.comfort(perch)}", Style {})
+  if not in_sight and not @day.perches.has(perch) {
+    put(edit frame, perch, 0, 1, foliage[(perch.branch + perch.spot) % foliage.size], leaves)
+  }
+}
+
+fn Scene.draw_bird(self, edit frame: Frame, bird: Bird) {
+  perch = @day.perches[bird]
+  style = ink.plumage(bird)
+  eye = if @day.is_watching_nut(bird) { "O" } else if @day.is_alert(bird) { "o" } else { "-" }
+  (head, body, tail_column, tail) = if perch.spot <= @day.tree.twig.spot {
+    ("({eye}>", "/))", 0, "/")
+  } else {
+    ("<{eye})", `((\`, 4, `\`)
+  }
+
+  put(edit frame, perch, 1, 0, head, style)
+  put(edit frame, perch, 1, 1, "{body} {flock.name(bird)}", style)
+  put(edit frame, perch, tail_column, 2, tail, style)
+  put(edit frame, perch, 2, 2, `"`, ink.faint)
+
+  if not @day.is_alert(bird) {
+    put(edit frame, perch, 5, 0, "z{@day.preening_left(bird)}", ink.good)
+  } else if @day.next_quarrel() is some((challenger, holder)) {
+    if bird == challenger { put(edit frame, perch, 5, 0, "!", ink.gold) }
+    if bird == holder { put(edit frame, perch, 5, 0, "!!", ink.gold) }
+  }
+}
