@@ -1,12 +1,24 @@
 // The state of the interface, and what the player can do to it.
-import ./day { Action }
+import ./day { Action, Refusal }
 import ./game { Game }
 import ./ink { Phrase, say }
 import ./puzzle { TreeNumber }
 import ./story
 
+// The tricks that she's choosing among.
+pub type Aim { choices: List<Action>, index: Size = 0 } where index < choices.size
+
+pub fn Aim.chosen(self) -> Action { @choices[@index] }
+
+pub fn Aim.moved_by(self, step: Int) -> Aim {
+  Aim { ..self, index: (@index + step).floor_mod(@choices.size) }
+}
+
+pub type Mode = watching | aiming(Aim)
+
 pub type App {
   pub readonly game: Game,
+  pub mode: Mode = :watching,
   pub readonly log: List<Phrase> = [],  // what has happened today
   pub notice: Text = "",                // why the last key did nothing
 }
@@ -25,7 +37,32 @@ fn App.greet_dawn(edit self) {
   }
 }
 
+pub fn App.aim_crowd(edit self) {
+  @aim(
+    @game.day.possible_crowds(),
+    if @game.day.tricks.crowds == 0 { :no_nerve } else { :not_neighbor },
+  )
+}
+
+pub fn App.aim_scrap(edit self) {
+  @aim(
+    @game.day.possible_scraps(),
+    if @game.day.tricks.scraps == 0 { :no_scraps } else { :nobody_tempted },
+  )
+}
+
+fn App.aim(edit self, take choices: List<Action>, if_empty: Refusal) {
+  if @game.day.is_over() {
+    @notice = Refusal.day_over.message
+  } else if choices.is_empty() {
+    @notice = if_empty.message
+  } else {
+    @mode = :aiming(Aim { choices })
+  }
+}
+
 pub fn App.play(edit self, action: Action) {
+  @mode = :watching
   turn = @game.play(action) catch refusal {
     @notice = refusal.message
     return

@@ -43,7 +43,7 @@ pub table Refusal | message: Str {
   not_neighbor    | "You have to be next to a bird to crowd it."
   no_scraps       | "You have no scrap to drop."
   out_of_range    | "A scrap can't be dropped there."
-  nobody_tempted  | "No bird would notice a scrap there."
+  nobody_tempted  | "No bird would notice the scrap. Try from another perch."
 }
 
 pub type Day {

@@ -1,6 +1,6 @@
 // Draws the tree and its birds.
 import extra/tui { Frame, Style }
-import ./day { Day }
+import ./day { Action, Day }
 import ./flock { Bird }
 import ./ink
 import ./tree { Perch, all_perches, branch_count, spot_count }
@@ -16,7 +16,10 @@ const leaves = Style { color: :numbered(28) }
 const foliage: List<Text> = [" .&%&.   ", "   ,%&%, ", "  &%.&%  "]
 const nut_by_cracks: List<Text> = ["(@@)", "(@/)", "(//)", `\__/`]
 
-pub data Scene { day: Day }
+pub data Scene {
+  day: Day,
+  trick: Action? = none,  // the one that she's aiming
+}
 
 pub fn Scene.of(today: Day) -> Scene { Scene { day: today } }
 
@@ -25,6 +28,7 @@ pub fn Scene.draw(self, edit frame: Frame) {
   for bird in @day.birds() { @draw_bird(edit frame, bird) }
   put(edit frame, @day.you, 1, 1, ",o>", ink.strong)
   put(edit frame, @day.you, 5, 1, "you", Style { bold: true, reverse: true })
+  @draw_target(edit frame)
 }
 
 fn put(edit frame: Frame, cell: Perch, column: Int, row: Int, text: Str, style: Style) {
@@ -68,4 +72,15 @@ fn Scene.draw_bird(self, edit frame: Frame, bird: Bird) {
     if bird == challenger { put(edit frame, perch, 5, 0, "!", ink.gold) }
     if bird == holder { put(edit frame, perch, 5, 0, "!!", ink.gold) }
   }
+}
+
+fn Scene.draw_target(self, edit frame: Frame) {
+  target = match @trick {
+    some(:crowd(bird)) => @day.perches[bird]
+    some(:drop_scrap(perch)) => perch
+    else => return
+  }
+
+  label = " >>> {@day.tree.comfort(target)}".pad_end(cell_width - 1)
+  put(edit frame, target, 0, 2, label, Style { ..ink.gold, reverse: true })
 }

@@ -1,12 +1,13 @@
 // What the screen shows.
 import extra/term_ui as ui
 import ./app { App }
-import ./day { Day, Tricks, turns_in_day }
+import ./day { Action, Day, Tricks, turns_in_day }
 import ./game { Game }
 import ./ink { Phrase, say }
 import ./keys
 import ./puzzle
 import ./scene { Scene }
+import ./story
 
 const min_columns = 80
 const min_rows = 24
@@ -39,16 +40,25 @@ fn show_header(game: Game) {
 }
 
 fn show_tree(app: App) {
+  trick = if app.mode is :aiming(aim) { some(aim.chosen()) } else { none }
   ui.row(height: :fixed(scene.height + 2), () => {
     ui.panel("The Smallest Macaw", width: :fixed(scene.width + 2), () => {
-      ui.canvas((edit frame) => Scene.of(app.game.day).draw(edit frame))
+      ui.canvas((edit frame) => Scene { day: app.game.day, trick }.draw(edit frame))
     })
   })
 
   ui.column(height: :fill, padding: (1, 0), () => {
-    ui.styled_text(status(app.game.day))
-    ui.scroll_list("log", app.log.size, follows_end: true, index => ui.styled_text(app.log[index]))
+    if trick is some(action) { show_plan(app.game, action) } else { show_log(app) }
   })
+}
+
+fn show_plan(game: Game, trick: Action) {
+  ui.styled_text(say("You could ", ink.strong) + story.action(game.day.tree, trick) + say("."))
+}
+
+fn show_log(app: App) {
+  ui.styled_text(status(app.game.day))
+  ui.scroll_list("log", app.log.size, follows_end: true, index => ui.styled_text(app.log[index]))
 }
 
 fn status(today: Day) -> Phrase {

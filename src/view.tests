@@ -46,3 +46,34 @@ test "a small window asks for more room" {
   player.session.resize(each((79, 24), (80, 23)))
   expect player.press("").contains("The tree needs 80 columns")
 }
+
+const winning_keys = "lcl\rljeee"
+
+test "a chain leaves her the nut, and she flies on to a new flock" {
+  var player = Player.new()
+  expect player.press(winning_keys).contains("The best nut is yours")
+  expect player.press("r").contains("Tree 4: Sapucaia, day 1")
+  expect player.app.game.notebook.results.is_empty()
+}
+
+test "aiming goes round the choices, and costs nothing if she thinks again" {
+  var player = Player.new()
+  screen = player.press("lc")
+  expect screen.contains("You could crowd Hob.") and screen.contains(">>> 17")
+  expect player.press("l").contains("You could crowd Dot.")
+  expect player.press("hh").contains("You could crowd Gus.")
+  expect player.press("\x1b").contains("Crowds 1   Scraps 0   59 turns")
+}
+
+test "a scrap is aimed and dropped" {
+  var player = Player.new(2)
+  expect player.press("d").contains("You could drop a scrap on")
+  expect player.press("\r").contains("Scraps 0")
+}
+
+test "she's told why there's nothing to aim at" {
+  var player = Player.new()
+  expect player.press("d").contains("You have no scrap")
+  expect player.press("hc").contains("You have to be next to a bird")
+  expect player.press("lc\rc").contains("You haven't the nerve")
+}
