@@ -14,7 +14,10 @@ pub fn Aim.moved_by(self, step: Int) -> Aim {
   Aim { ..self, index: (@index + step).floor_mod(@choices.size) }
 }
 
-pub type Mode = watching | aiming(Aim)
+// Her place on the notebook's ladder, and whether she has picked up that bird to move it.
+pub data Pencil { rung: Size = 0, is_carrying: Bool = false }
+
+pub type Mode = watching | aiming(Aim) | writing(Pencil)
 
 pub type App {
   pub readonly game: Game,
@@ -69,6 +72,14 @@ pub fn App.play(edit self, action: Action) {
   }
 
   for event in turn.events { @log.push(story.tell(@game.day.tree, turn.seen_from, event)) }
+}
+
+pub fn App.move_pencil(edit self, pencil: Pencil, step: Int) {
+  rung = pencil.rung + step
+  if not 0 <= rung < @game.notebook.ladder.size { return }
+
+  if pencil.is_carrying { @game.swap_rungs(pencil.rung, rung) }
+  @mode = :writing(Pencil { ..pencil, rung })
 }
 
 // Goes on to the next tree if she has cracked the nut, or else to another day in this one.

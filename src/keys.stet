@@ -1,7 +1,7 @@
 // What each key does.
 import extra/term_ui as ui
 import extra/tui { Key }
-import ./app { Aim, App }
+import ./app { Aim, App, Pencil }
 import ./tree { Direction }
 
 table direction_of(key: Key) -> Direction? {
@@ -22,6 +22,7 @@ pub fn handle(edit app: App, event: tui.Event) -> Bool {
     _ if key is :char('q') => ui.quit()
     :watching => handle_in_tree(edit app, key)
     :aiming(aim) => handle_aiming(edit app, aim, key)
+    :writing(pencil) => handle_writing(edit app, pencil, key)
   }
 
   true
@@ -29,6 +30,7 @@ pub fn handle(edit app: App, event: tui.Event) -> Bool {
 
 fn handle_in_tree(edit app: App, key: Key) {
   match key {
+    :char('n') => app.mode = :writing(Pencil {})
     :char('r') => app.move_on()
     :char(' ') | :char('.') => app.play(:wait)
     :char('c') => app.aim_crowd()
@@ -49,20 +51,45 @@ fn handle_aiming(edit app: App, aim: Aim, key: Key) {
   }
 }
 
+fn handle_writing(edit app: App, pencil: Pencil, key: Key) {
+  match key {
+    :char('n') | :escape => app.mode = :watching
+    :char(' ') | :enter =>
+      app.mode = :writing(Pencil { ..pencil, is_carrying: not pencil.is_carrying })
+    else => if direction_of(key) is some(direction) { app.move_pencil(pencil, direction.branches) }
+  }
+}
+
 // Returns the keys that are worth showing, each with what it does.
 pub fn hints(app: App) -> List<(Text, Text)> {
   match app.mode {
     :watching if app.game.day.is_won() => [("r", "fly to the next tree"), ("q", "quit")]
-    :watching if app.game.day.is_over() => [("r", "roost until tomorrow"), ("q", "quit")]
+    :watching if app.game.day.is_over() => [
+      ("r", "roost until tomorrow"),
+      ("n", "notes"),
+      ("q", "quit"),
+    ]
     :watching => [
       ("←↑↓→", "go"),
       (".", "wait"),
       ("c", "crowd"),
       ("d", "drop"),
       ("e", "crack"),
+      ("n", "notes"),
       ("r", "roost"),
       ("q", "quit"),
     ]
     :aiming(_) => [("←→", "choose another"), ("enter", "do it"), ("esc", "think again")]
+    :writing(pencil) if pencil.is_carrying => [
+      ("↑↓", "move it"),
+      ("space", "put it down"),
+      ("n", "close"),
+    ]
+    :writing(_) => [
+      ("↑↓", "choose a bird"),
+      ("space", "pick it up"),
+      ("PgUp PgDn", "scroll"),
+      ("n", "close"),
+    ]
   }
 }

@@ -1,10 +1,12 @@
 // What the screen shows.
 import extra/term_ui as ui
-import ./app { App }
+import ./app { App, Pencil }
 import ./day { Action, Day, Tricks, turns_in_day }
 import ./game { Game }
 import ./ink { Phrase, say }
 import ./keys
+import ./notebook { Notebook }
+import ./notebook_view
 import ./puzzle
 import ./scene { Scene }
 import ./story
@@ -21,7 +23,12 @@ pub fn show(edit app: App) {
       )
     } else {
       show_header(app.game)
-      show_tree(app)
+      match app.mode {
+        :watching => show_tree(app, none)
+        :aiming(aim) => show_tree(app, aim.chosen())
+        :writing(pencil) => show_notebook(app.game.notebook, pencil)
+      }
+
       show_footer(app)
     }
   })
@@ -39,12 +46,20 @@ fn show_header(game: Game) {
   })
 }
 
-fn show_tree(app: App) {
-  trick = if app.mode is :aiming(aim) { some(aim.chosen()) } else { none }
+fn show_notebook(notes: Notebook, pencil: Pencil) {
+  ui.row(height: :fill, () => {
+    notebook_view.show_results(notes, notes.ladder[pencil.rung], width: scene.width + 2)
+    notebook_view.show_ladder(notes, pencil)
+  })
+}
+
+fn show_tree(app: App, trick: Action?) {
   ui.row(height: :fixed(scene.height + 2), () => {
     ui.panel("The Smallest Macaw", width: :fixed(scene.width + 2), () => {
       ui.canvas((edit frame) => Scene { day: app.game.day, trick }.draw(edit frame))
     })
+
+    notebook_view.show_ladder(app.game.notebook, none)
   })
 
   ui.column(height: :fill, padding: (1, 0), () => {

@@ -77,3 +77,26 @@ test "she's told why there's nothing to aim at" {
   expect player.press("hc").contains("You have to be next to a bird")
   expect player.press("lc\rc").contains("You haven't the nerve")
 }
+
+test "the notebook starts empty, and lists a result and its mates once she has seen them" {
+  var player = Player.new()
+  blank = player.press("n")
+  expect blank.contains("Nothing yet") and not blank.contains("♥")
+
+  screen = player.press("nln")
+  expect screen.contains("Dot+Gus held off Hob") and screen.contains("Dot ♥ Gus")
+}
+
+test "she carries a bird up and down her ladder, which takes no time" {
+  var player = Player.new()
+  expect player.press("njj kkk").contains("↕  8 Cal")
+  expect player.press(" j").contains(">  7 Ada")
+  expect player.press("j".repeat(9)).contains(">  1 Hob")
+  expect player.press("n").contains("8 Cal") and player.app.game.day.turn == 0
+}
+
+test "results that her order can't explain are flagged" {
+  var player = Player.new(1)
+  expect player.press(" ".repeat(20)).contains("Misfits: ")
+  expect player.press("n").contains("These don't fit your order")
+}
