@@ -25,6 +25,10 @@ pub type Event =
 // `seen_from` is where she sat during the turn's squabbles.
 pub data Turn { events: List<Event>, seen_from: Perch }
 
+pub fn Turn.hops(self) -> List<Hop> {
+  @events.filter_map(event => if event is :hopped(hop) { some(hop) } else { none })
+}
+
 pub fn Turn.squabbles(self) -> List<Squabble> { @events.flat_map(event => event.squabbles()) }
 
 fn Event.squabbles(self) -> List<Squabble> {

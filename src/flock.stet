@@ -45,6 +45,16 @@ pub fn Outcome.loser(self) -> Side {
   if @challenger_won { @holder } else { @challenger }
 }
 
+// No two birds have the same rank, so a tie takes an ally on one side or the other.
+pub fn Outcome.may_be_tie(self) -> Bool {
+  not @challenger_won and (@challenger.ally is not none or @holder.ally is not none)
+}
+
+// A clear win would go the same way if the other side had started it.
+pub fn Outcome.implies(self, other: Outcome) -> Bool {
+  self == other or (not @may_be_tie() and @winner() == other.winner() and @loser() == other.loser())
+}
+
 fn PeckingOrder.strength(self, side: Side) -> Int {
   @rank(side.bird) + if side.ally is some(ally) { @rank(ally) } else { 0 }
 }

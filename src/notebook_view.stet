@@ -31,7 +31,7 @@ pub fn show_ladder(notes: Notebook, pencil: Pencil?) {
 fn verdict(notes: Notebook) -> Phrase {
   misfits = entries(notes.misfits()).size
   if notes.results.is_empty() { return say(" Nothing seen yet", ink.faint) }
-  if misfits == 0 { return say(" Fits what you've seen", ink.good) }
+  if misfits == 0 { return say(" Fits all you've seen", ink.good) }
   say(" Misfits: {misfits} (press n)", ink.bad)
 }
 

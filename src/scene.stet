@@ -1,7 +1,8 @@
 // Draws the tree and its birds.
 import extra/tui { Frame, Style }
-import ./day { Action, Day }
+import ./day { Day }
 import ./flock { Bird }
+import ./forecast { Forecast }
 import ./ink
 import ./tree { Perch, all_perches, branch_count, spot_count }
 
@@ -18,7 +19,7 @@ const nut_by_cracks: List<Text> = ["(@@)", "(@/)", "(//)", `\__/`]
 
 pub data Scene {
   day: Day,
-  trick: Action? = none,  // the one that she's aiming
+  forecast: Forecast? = none,  // for the trick that she's aiming
 }
 
 pub fn Scene.of(today: Day) -> Scene { Scene { day: today } }
@@ -28,7 +29,7 @@ pub fn Scene.draw(self, edit frame: Frame) {
   for bird in @day.birds() { @draw_bird(edit frame, bird) }
   put(edit frame, @day.you, 1, 1, ",o>", ink.strong)
   put(edit frame, @day.you, 5, 1, "you", Style { bold: true, reverse: true })
-  @draw_target(edit frame)
+  if @forecast is some(plan) { @draw_forecast(edit frame, plan) }
 }
 
 fn put(edit frame: Frame, cell: Perch, column: Int, row: Int, text: Str, style: Style) {
@@ -68,16 +69,20 @@ fn Scene.draw_bird(self, edit frame: Frame, bird: Bird) {
 
   if not @day.is_alert(bird) {
     put(edit frame, perch, 5, 0, "z{@day.preening_left(bird)}", ink.good)
-  } else if @day.next_quarrel() is some((challenger, holder)) {
+  } else if @forecast is none and @day.next_quarrel() is some((challenger, holder)) {
     if bird == challenger { put(edit frame, perch, 5, 0, "!", ink.gold) }
     if bird == holder { put(edit frame, perch, 5, 0, "!!", ink.gold) }
   }
 }
 
-fn Scene.draw_target(self, edit frame: Frame) {
-  target = match @trick {
-    some(:crowd(bird)) => @day.perches[bird]
-    some(:drop_scrap(perch)) => perch
+fn Scene.draw_forecast(self, edit frame: Frame, plan: Forecast) {
+  for hop in plan.hops {
+    put(edit frame, hop.to, 5, 0, "↓{flock.name(hop.bird)}", ink.plumage(hop.bird))
+  }
+
+  target = match plan.trick {
+    :crowd(bird) => @day.perches[bird]
+    :drop_scrap(perch) => perch
     else => return
   }
 

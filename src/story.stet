@@ -5,10 +5,8 @@ import ./flock { Outcome }
 import ./ink { Phrase, name, say }
 import ./tree { Perch, Tree }
 
-// "Held off" marks a result that may have been a tie, which takes an ally on one side or the other.
 pub fn result(outcome: Outcome) -> Phrase {
-  has_ally = outcome.challenger.ally is not none or outcome.holder.ally is not none
-  verb = if has_ally and not outcome.challenger_won { " held off " } else { " beat " }
+  verb = if outcome.may_be_tie() { " held off " } else { " beat " }
   ink.side(outcome.winner()) + say(verb) + ink.side(outcome.loser())
 }
 

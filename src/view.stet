@@ -1,7 +1,8 @@
 // What the screen shows.
 import extra/term_ui as ui
 import ./app { App, Pencil }
-import ./day { Action, Day, Tricks, turns_in_day }
+import ./day { Day, Tricks, turns_in_day }
+import ./forecast { Forecast }
 import ./game { Game }
 import ./ink { Phrase, say }
 import ./keys
@@ -25,7 +26,7 @@ pub fn show(edit app: App) {
       show_header(app.game)
       match app.mode {
         :watching => show_tree(app, none)
-        :aiming(aim) => show_tree(app, aim.chosen())
+        :aiming(aim) => show_tree(app, Forecast.new(app.game.day, app.game.notebook, aim.chosen()))
         :writing(pencil) => show_notebook(app.game.notebook, pencil)
       }
 
@@ -53,22 +54,44 @@ fn show_notebook(notes: Notebook, pencil: Pencil) {
   })
 }
 
-fn show_tree(app: App, trick: Action?) {
+fn show_tree(app: App, plan: Forecast?) {
   ui.row(height: :fixed(scene.height + 2), () => {
     ui.panel("The Smallest Macaw", width: :fixed(scene.width + 2), () => {
-      ui.canvas((edit frame) => Scene { day: app.game.day, trick }.draw(edit frame))
+      ui.canvas((edit frame) => Scene { day: app.game.day, forecast: plan }.draw(edit frame))
     })
 
     notebook_view.show_ladder(app.game.notebook, none)
   })
 
   ui.column(height: :fill, padding: (1, 0), () => {
-    if trick is some(action) { show_plan(app.game, action) } else { show_log(app) }
+    if plan is some(aimed) { show_plan(app.game.day, aimed) } else { show_log(app) }
   })
 }
 
-fn show_plan(game: Game, trick: Action) {
-  ui.styled_text(say("You could ", ink.strong) + story.action(game.day.tree, trick) + say("."))
+fn show_plan(today: Day, plan: Forecast) {
+  ui.styled_text(
+    say("You could ")
+      + story.action(today.tree, plan.trick)
+      + say(". If your pecking order is right:")
+  )
+
+  moves = plan.hops.map(hop => ink.name(hop.bird) + say("→{today.tree.comfort(hop.to)}"))
+  ui.styled_text(if moves.is_empty() { say("Nobody moves.") } else { ink.series(moves) + say(".") })
+
+  if plan.watchers.is_empty() {
+    ui.text("Nobody would be left watching the nut!", ink.good)
+  } else {
+    ui.styled_text(
+      say("Still watching the nut: ") + ink.series(plan.watchers.map(ink.name)) + say(".")
+    )
+  }
+
+  if not plan.unseen.is_empty() {
+    matches = plan.unseen.map(
+      outcome => ink.side(outcome.challenger) + say(" v ") + ink.side(outcome.holder)
+    )
+    ui.styled_text(say("You haven't seen ", ink.gold) + ink.series(matches) + say("."))
+  }
 }
 
 fn show_log(app: App) {

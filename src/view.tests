@@ -100,3 +100,13 @@ test "results that her order can't explain are flagged" {
   expect player.press(" ".repeat(20)).contains("Misfits: ")
   expect player.press("n").contains("These don't fit your order")
 }
+
+test "the forecast follows her guess, and not the truth" {
+  var player = Player.new()
+  screen = player.press("lcl")
+  expect screen.contains("Dot→21") and screen.contains("↓Dot")
+  expect screen.contains("You haven't seen Dot v Gus")
+
+  // She moves Dot to the bottom of her ladder.
+  expect player.press("\x1bnjjj jjjjncl").contains("Still watching the nut:")
+}

@@ -1,0 +1,25 @@
+// What a trick would do if the player's guess were right. The truth isn't passed in, so a forecast
+// can't give it away.
+import ./chain { Hop }
+import ./day { Action, Day }
+import ./flock { Bird, Outcome }
+import ./notebook { Notebook }
+
+pub data Forecast {
+  trick: Action,
+  hops: List<Hop>,
+  watchers: List<Bird>,   // who would still be watching the nut
+  unseen: List<Outcome>,  // the results that it counts on, and that she hasn't witnessed
+}
+
+pub fn Forecast.new(today: Day, notes: Notebook, trick: Action) -> Forecast {
+  var imagined = copy today
+  turn = imagined.play(notes.guess(), trick) catch _ { panic("only a possible trick is aimed") }
+  outcomes = turn.squabbles().map(squabble => squabble.outcome)
+  Forecast {
+    trick,
+    hops: turn.hops(),
+    watchers: imagined.watchers(),
+    unseen: outcomes.filter(outcome => not notes.results.any(seen => seen.implies(outcome))),
+  }
+}
