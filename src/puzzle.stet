@@ -47,8 +47,18 @@ fn good_solution(stage: Stage, dawn: Day, order: PeckingOrder) -> List<Action>? 
   if openings.size > max_winning_openings { return none }
 
   plan = (try wins.min_by(win => win.actions.size)).actions
-  naive = PeckingOrder { ladder: if stage.pairs == 0 { dawn.birds() } else { order.ladder } }
-  if solver.is_winning(dawn, naive, plan) { none } else { plan }
+  if lazy_guesses(dawn, order).any(guess => solver.is_winning(dawn, guess, plan)) {
+    none
+  } else {
+    plan
+  }
+}
+
+// Returns what a player would believe who left the ladder as she found it, or missed the mates.
+fn lazy_guesses(dawn: Day, truth: PeckingOrder) -> List<PeckingOrder> {
+  unsorted = PeckingOrder { ..truth, ladder: dawn.birds() }
+  if truth.pairs.is_empty() { return [unsorted] }
+  [unsorted, PeckingOrder { ladder: unsorted.ladder }, PeckingOrder { ladder: truth.ladder }]
 }
 
 pub fn first_trick(plan: [Action]) -> Action? {

@@ -30,3 +30,9 @@ test "there's always a perch for every bird" {
   var rng = random.new(0)
   for _ in 0..2000 { expect random_dawn(:cashew, edit rng).perches.size == 6 }
 }
+
+test "the ladder that she starts with doesn't foretell the win, even once she knows the mates" {
+  made = generate(1, 3)
+  guess = PeckingOrder { ..made.order, ladder: made.dawn.birds() }
+  expect not solver.is_winning(made.dawn, guess, made.solution)
+}

@@ -2,7 +2,7 @@
 
 type Player { app: App, session: ui.Session }
 
-// In tree 3 of this forest, Dot and Gus are mates, and she wins by crowding Dot.
+// In tree 3 of this forest, Cal and Dot are mates, and she wins by crowding Dot.
 fn Player.new(tree_number: puzzle.TreeNumber = 3) -> Player {
   Player { app: App.new(1, tree_number), session: ui.Session.new((80, 24)) }
 }
@@ -18,14 +18,14 @@ test "the first screen shows the tree, the watchers and the keys" {
   var player = Player.new()
   screen = player.press("")
   expect screen.contains("Tree 3: Almendro, day 1") and screen.contains("(@@)")
-  expect screen.contains("Watching the nut: Dot, Eko, Flo and Gus.") and screen.contains("q quit")
+  expect screen.contains("Watching the nut: Ada, Bix, Cal and Hob.") and screen.contains("q quit")
 }
 
 test "an arrow or its letter sidles, and takes a turn" {
   var player = Player.new()
   screen = player.press(each("l", "\x1b[C"))
-  expect player.app.game.day.you.spot == 2 and screen.contains("59 turns to dusk")
-  expect screen.contains("Squabble! Dot+Gus held off Hob.")
+  expect player.app.game.day.you.spot == 1 and screen.contains("59 turns to dusk")
+  expect player.press("j.").contains("Squabble! Cal+Dot held off Flo.")
 }
 
 test "a refusal is explained until the next key" {
@@ -47,7 +47,7 @@ test "a small window asks for more room" {
   expect player.press("").contains("The tree needs 80 columns")
 }
 
-const winning_keys = "lcl\rljeee"
+const winning_keys = "ljch\rkeee"
 
 test "a chain leaves her the nut, and she flies on to a new flock" {
   var player = Player.new()
@@ -58,11 +58,11 @@ test "a chain leaves her the nut, and she flies on to a new flock" {
 
 test "aiming goes round the choices, and costs nothing if she thinks again" {
   var player = Player.new()
-  screen = player.press("lc")
-  expect screen.contains("You could crowd Hob.") and screen.contains(">>> 17")
-  expect player.press("l").contains("You could crowd Dot.")
-  expect player.press("hh").contains("You could crowd Gus.")
-  expect player.press("\x1b").contains("Crowds 1   Scraps 0   59 turns")
+  screen = player.press("ljc")
+  expect screen.contains("You could crowd Gus.") and screen.contains(">>> 16")
+  expect player.press("l").contains("You could crowd Eko.")
+  expect player.press("hh").contains("You could crowd Dot.")
+  expect player.press("\x1b").contains("Crowds 1   Scraps 0   58 turns")
 }
 
 test "a scrap is aimed and dropped" {
@@ -74,8 +74,8 @@ test "a scrap is aimed and dropped" {
 test "she's told why there's nothing to aim at" {
   var player = Player.new()
   expect player.press("d").contains("You have no scrap")
-  expect player.press("hc").contains("You have to be next to a bird")
-  expect player.press("lc\rc").contains("You haven't the nerve")
+  expect player.press("lllc").contains("You have to be next to a bird")
+  expect player.press("hhjc\rc").contains("You haven't the nerve")
 }
 
 test "the notebook starts empty, and lists a result and its mates once she has seen them" {
@@ -83,8 +83,8 @@ test "the notebook starts empty, and lists a result and its mates once she has s
   blank = player.press("n")
   expect blank.contains("Nothing yet") and not blank.contains("♥")
 
-  screen = player.press("nln")
-  expect screen.contains("Dot+Gus held off Hob") and screen.contains("Dot ♥ Gus")
+  screen = player.press("nlj.n")
+  expect screen.contains("Cal+Dot held off Flo") and screen.contains("Cal ♥ Dot")
 }
 
 test "she carries a bird up and down her ladder, which takes no time" {
@@ -103,10 +103,10 @@ test "results that her order can't explain are flagged" {
 
 test "the forecast follows her guess, and not the truth" {
   var player = Player.new()
-  screen = player.press("lcl")
+  screen = player.press("ljch")
   expect screen.contains("Dot→21") and screen.contains("↓Dot")
-  expect screen.contains("You haven't seen Dot v Gus")
+  expect screen.contains("You haven't seen Dot v Bix, Dot v Hob")
 
   // She moves Dot to the bottom of her ladder.
-  expect player.press("\x1bnjjj jjjjncl").contains("Still watching the nut:")
+  expect player.press("\x1bnjjj jjjjnch").contains("Dot→9.")
 }
