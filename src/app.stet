@@ -3,6 +3,7 @@ import ./day { Action, Refusal }
 import ./game { Game }
 import ./ink { Phrase, say }
 import ./puzzle { TreeNumber }
+import ./replay { Replay }
 import ./story
 
 // The tricks that she's choosing among.
@@ -17,7 +18,7 @@ pub fn Aim.moved_by(self, step: Int) -> Aim {
 // Her place on the notebook's ladder, and whether she has picked up that bird to move it.
 pub data Pencil { rung: Size = 0, is_carrying: Bool = false }
 
-pub type Mode = watching | aiming(Aim) | writing(Pencil)
+pub type Mode = watching | aiming(Aim) | writing(Pencil) | replaying(Replay)
 
 pub type App {
   pub readonly game: Game,
@@ -66,12 +67,23 @@ fn App.aim(edit self, take choices: List<Action>, if_empty: Refusal) {
 
 pub fn App.play(edit self, action: Action) {
   @mode = :watching
+  before = @game.day
   turn = @game.play(action) catch refusal {
     @notice = refusal.message
     return
   }
 
   for event in turn.events { @log.push(story.tell(@game.day.tree, turn.seen_from, event)) }
+  if action.is_trick() { @mode = :replaying(Replay { before, turn }) }
+}
+
+pub fn App.advance_replay(edit self) {
+  :replaying(current) = @mode else return
+  @mode = if current.events_left() == 0 {
+    :watching
+  } else {
+    :replaying(Replay { ..current, shown: current.shown + 1 })
+  }
 }
 
 pub fn App.move_pencil(edit self, pencil: Pencil, step: Int) {

@@ -10,6 +10,8 @@ pub const preening_turns = 6
 
 pub type Action = wait | sidle(Direction) | crack | crowd(Bird) | drop_scrap(Perch)
 
+pub fn Action.is_trick(self) -> Bool { self is :crowd(_) | :drop_scrap(_) }
+
 pub data Tricks { crowds: Size = 0, scraps: Size = 0 }
 
 pub type Event =

@@ -23,6 +23,7 @@ pub fn handle(edit app: App, event: tui.Event) -> Bool {
     :watching => handle_in_tree(edit app, key)
     :aiming(aim) => handle_aiming(edit app, aim, key)
     :writing(pencil) => handle_writing(edit app, pencil, key)
+    :replaying(_) => app.mode = :watching
   }
 
   true
@@ -79,6 +80,7 @@ pub fn hints(app: App) -> List<(Text, Text)> {
       ("r", "roost"),
       ("q", "quit"),
     ]
+    :replaying(_) => [("space", "skip")]
     :aiming(_) => [("←→", "choose another"), ("enter", "do it"), ("esc", "think again")]
     :writing(pencil) if pencil.is_carrying => [
       ("↑↓", "move it"),

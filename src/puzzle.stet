@@ -61,9 +61,7 @@ fn lazy_guesses(dawn: Day, truth: PeckingOrder) -> List<PeckingOrder> {
   [unsorted, PeckingOrder { ladder: unsorted.ladder }, PeckingOrder { ladder: truth.ladder }]
 }
 
-pub fn first_trick(plan: [Action]) -> Action? {
-  plan.first_where(action => action is :crowd(_) | :drop_scrap(_))
-}
+pub fn first_trick(plan: [Action]) -> Action? { plan.first_where(action => action.is_trick()) }
 
 // The better perches tend to be closer to the nut, so chains tend to run through its watchers.
 fn random_tree(edit rng: Rng) -> Tree {

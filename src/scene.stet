@@ -17,19 +17,37 @@ const leaves = Style { color: :numbered(28) }
 const foliage: List<Text> = [" .&%&.   ", "   ,%&%, ", "  &%.&%  "]
 const nut_by_cracks: List<Text> = ["(@@)", "(@/)", "(//)", `\__/`]
 
+// While a chain is shown, the birds are drawn away from where the day has them.
 pub data Scene {
   day: Day,
+  perches: List<Perch>,
+  you: Perch,
+  flapping: Bird? = none,  // It has lost its perch, and not yet found another.
+  scrap: Perch? = none,
   forecast: Forecast? = none,  // for the trick that she's aiming
+  shows_quarrel: Bool,
 }
 
-pub fn Scene.of(today: Day) -> Scene { Scene { day: today } }
+pub fn Scene.of(today: Day, plan: Forecast? = none) -> Scene {
+  shows_quarrel = plan is none and not today.is_over()
+  Scene { day: today, perches: today.perches, you: today.you, forecast: plan, shows_quarrel }
+}
 
 pub fn Scene.draw(self, edit frame: Frame) {
   for perch in all_perches { @draw_perch(edit frame, perch) }
-  for bird in @day.birds() { @draw_bird(edit frame, bird) }
-  put(edit frame, @day.you, 1, 1, ",o>", ink.strong)
-  put(edit frame, @day.you, 5, 1, "you", Style { bold: true, reverse: true })
+  put(edit frame, @you, 1, 1, ",o>", ink.strong)
+  put(edit frame, @you, 5, 1, "you", Style { bold: true, reverse: true })
+  for bird in @day.birds() {
+    if @flapping != bird { @draw_bird(edit frame, bird) }
+  }
+
+  if @flapping is some(bird) {
+    put(edit frame, @perches[bird], 4, 0, `\(o)/`, ink.plumage(bird))
+  }
+
+  if @scrap is some(perch) { put(edit frame, perch, 3, 2, "*", ink.gold) }
   if @forecast is some(plan) { @draw_forecast(edit frame, plan) }
+  if @day.is_won() { put(edit frame, @you, 0, 0, `* \ | / *`, ink.gold) }
 }
 
 fn put(edit frame: Frame, cell: Perch, column: Int, row: Int, text: Str, style: Style) {
@@ -47,13 +65,13 @@ fn Scene.draw_perch(self, edit frame: Frame, perch: Perch) {
   (wood, wood_style) = if in_sight { ("━", bark) } else { ("─", leaves) }
   put(edit frame, perch, 0, 2, wood.repeat(cell_width), wood_style)
   put(edit frame, perch, 5, 2, "{@day.tree.comfort(perch)}", Style {})
-  if not in_sight and not @day.perches.has(perch) {
+  if not in_sight and not @perches.has(perch) and perch != @you {
     put(edit frame, perch, 0, 1, foliage[(perch.branch + perch.spot) % foliage.size], leaves)
   }
 }
 
 fn Scene.draw_bird(self, edit frame: Frame, bird: Bird) {
-  perch = @day.perches[bird]
+  perch = @perches[bird]
   style = ink.plumage(bird)
   eye = if @day.is_watching_nut(bird) { "O" } else if @day.is_alert(bird) { "o" } else { "-" }
   (head, body, tail_column, tail) = if perch.spot <= @day.tree.twig.spot {
@@ -69,7 +87,7 @@ fn Scene.draw_bird(self, edit frame: Frame, bird: Bird) {
 
   if not @day.is_alert(bird) {
     put(edit frame, perch, 5, 0, "z{@day.preening_left(bird)}", ink.good)
-  } else if @forecast is none and @day.next_quarrel() is some((challenger, holder)) {
+  } else if @shows_quarrel and @day.next_quarrel() is some((challenger, holder)) {
     if bird == challenger { put(edit frame, perch, 5, 0, "!", ink.gold) }
     if bird == holder { put(edit frame, perch, 5, 0, "!!", ink.gold) }
   }

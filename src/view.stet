@@ -9,6 +9,7 @@ import ./keys
 import ./notebook { Notebook }
 import ./notebook_view
 import ./puzzle
+import ./replay
 import ./scene { Scene }
 import ./story
 
@@ -17,6 +18,8 @@ const min_rows = 24
 
 pub fn show(edit app: App) {
   ui.intercept_keys(event => keys.handle(edit app, event))
+  if app.mode is :replaying(_) and ui.every("replay", replay.beat) { app.advance_replay() }
+
   ui.with_size((columns, rows) => {
     if columns < min_columns or rows < min_rows {
       ui.text(
@@ -24,12 +27,7 @@ pub fn show(edit app: App) {
       )
     } else {
       show_header(app.game)
-      match app.mode {
-        :watching => show_tree(app, none)
-        :aiming(aim) => show_tree(app, Forecast.new(app.game.day, app.game.notebook, aim.chosen()))
-        :writing(pencil) => show_notebook(app.game.notebook, pencil)
-      }
-
+      show_body(app)
       show_footer(app)
     }
   })
@@ -47,6 +45,25 @@ fn show_header(game: Game) {
   })
 }
 
+fn show_body(app: App) {
+  (today, notes) = (app.game.day, app.game.notebook)
+  match app.mode {
+    :watching => show_tree(Scene.of(today), notes, () => {
+      ui.styled_text(status(today))
+      show_log(app.log)
+    })
+    :aiming(aim) => {
+      plan = Forecast.new(today, notes, aim.chosen())
+      show_tree(Scene.of(today, plan), notes, () => show_plan(today, plan))
+    }
+    :replaying(chain) => show_tree(chain.scene(), notes, () => {
+      ui.label("Feathers fly!", ink.gold)
+      show_log(app.log[..app.log.size - chain.events_left()])
+    })
+    :writing(pencil) => show_notebook(notes, pencil)
+  }
+}
+
 fn show_notebook(notes: Notebook, pencil: Pencil) {
   ui.row(height: :fill, () => {
     notebook_view.show_results(notes, notes.ladder[pencil.rung], width: scene.width + 2)
@@ -54,18 +71,16 @@ fn show_notebook(notes: Notebook, pencil: Pencil) {
   })
 }
 
-fn show_tree(app: App, plan: Forecast?) {
+fn show_tree(picture: Scene, notes: Notebook, below: fn()) {
   ui.row(height: :fixed(scene.height + 2), () => {
     ui.panel("The Smallest Macaw", width: :fixed(scene.width + 2), () => {
-      ui.canvas((edit frame) => Scene { day: app.game.day, forecast: plan }.draw(edit frame))
+      ui.canvas((edit frame) => picture.draw(edit frame))
     })
 
-    notebook_view.show_ladder(app.game.notebook, none)
+    notebook_view.show_ladder(notes, none)
   })
 
-  ui.column(height: :fill, padding: (1, 0), () => {
-    if plan is some(aimed) { show_plan(app.game.day, aimed) } else { show_log(app) }
-  })
+  ui.column(height: :fill, padding: (1, 0), below)
 }
 
 fn show_plan(today: Day, plan: Forecast) {
@@ -94,9 +109,8 @@ fn show_plan(today: Day, plan: Forecast) {
   }
 }
 
-fn show_log(app: App) {
-  ui.styled_text(status(app.game.day))
-  ui.scroll_list("log", app.log.size, follows_end: true, index => ui.styled_text(app.log[index]))
+fn show_log(log: [Phrase]) {
+  ui.scroll_list("log", log.size, follows_end: true, index => ui.styled_text(log[index]))
 }
 
 fn status(today: Day) -> Phrase {

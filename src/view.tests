@@ -47,7 +47,7 @@ test "a small window asks for more room" {
   expect player.press("").contains("The tree needs 80 columns")
 }
 
-const winning_keys = "ljch\rkeee"
+const winning_keys = "ljch\r keee"
 
 test "a chain leaves her the nut, and she flies on to a new flock" {
   var player = Player.new()
@@ -75,7 +75,7 @@ test "she's told why there's nothing to aim at" {
   var player = Player.new()
   expect player.press("d").contains("You have no scrap")
   expect player.press("lllc").contains("You have to be next to a bird")
-  expect player.press("hhjc\rc").contains("You haven't the nerve")
+  expect player.press("hhjc\r c").contains("You haven't the nerve")
 }
 
 test "the notebook starts empty, and lists a result and its mates once she has seen them" {
@@ -109,4 +109,23 @@ test "the forecast follows her guess, and not the truth" {
 
   // She moves Dot to the bottom of her ladder.
   expect player.press("\x1bnjjj jjjjnch").contains("Dot→9.")
+}
+
+test "a chain is shown a hop at a time, and ends by itself" {
+  var player = Player.new()
+  first = player.press("ljch\r")
+  expect first.contains("You lean on Dot")
+    and first.contains(`\(o)/`)
+    and not first.contains("ousts")
+
+  player.session.advance(replay.beat)
+  expect player.press("").contains("Dot ousts Bix from 23")
+
+  for _ in 0..12 {
+    player.session.advance(replay.beat)
+    _ = player.press("")
+  }
+
+  last = player.press("")
+  expect last.contains("Nobody is watching the nut") and not last.contains(`\(o)/`)
 }
