@@ -18,11 +18,11 @@ pub fn Aim.moved_by(self, step: Int) -> Aim {
 // Her place on the notebook's ladder, and whether she has picked up that bird to move it.
 pub data Pencil { rung: Size = 0, is_carrying: Bool = false }
 
-pub type Mode = watching | aiming(Aim) | writing(Pencil) | replaying(Replay)
+pub type Mode = reading_rules | watching | aiming(Aim) | writing(Pencil) | replaying(Replay)
 
 pub type App {
   pub readonly game: Game,
-  pub mode: Mode = :watching,
+  pub mode: Mode = :reading_rules,
   pub readonly log: List<Phrase> = [],  // what has happened today
   pub notice: Text = "",                // why the last key did nothing
 }
@@ -35,6 +35,7 @@ pub fn App.new(seed: u32, tree_number: TreeNumber) -> App {
 
 fn App.greet_dawn(edit self) {
   @log = [say("Dawn. The best nut in the tree hangs from a twig that only you can land on.")]
+  @log.push(say(story.advice(puzzle.stage_of(@game.tree_number))))
   if @game.hint() is some(trick) {
     advice = story.action(@game.day.tree, trick)
     @log.push(say("An old toucan mutters that he would ") + advice + say(" first."))

@@ -23,7 +23,7 @@ pub fn handle(edit app: App, event: tui.Event) -> Bool {
     :watching => handle_in_tree(edit app, key)
     :aiming(aim) => handle_aiming(edit app, aim, key)
     :writing(pencil) => handle_writing(edit app, pencil, key)
-    :replaying(_) => app.mode = :watching
+    :reading_rules | :replaying(_) => app.mode = :watching
   }
 
   true
@@ -32,6 +32,7 @@ pub fn handle(edit app: App, event: tui.Event) -> Bool {
 fn handle_in_tree(edit app: App, key: Key) {
   match key {
     :char('n') => app.mode = :writing(Pencil {})
+    :char('?') => app.mode = :reading_rules
     :char('r') => app.move_on()
     :char(' ') | :char('.') => app.play(:wait)
     :char('c') => app.aim_crowd()
@@ -78,8 +79,10 @@ pub fn hints(app: App) -> List<(Text, Text)> {
       ("e", "crack"),
       ("n", "notes"),
       ("r", "roost"),
+      ("?", "rules"),
       ("q", "quit"),
     ]
+    :reading_rules => [("space", "play"), ("q", "quit")]
     :replaying(_) => [("space", "skip")]
     :aiming(_) => [("←→", "choose another"), ("enter", "do it"), ("esc", "think again")]
     :writing(pencil) if pencil.is_carrying => [

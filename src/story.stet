@@ -3,7 +3,16 @@ import ./chain { Hop }
 import ./day { Action, Event, cracks_needed }
 import ./flock { Outcome }
 import ./ink { Phrase, name, say }
+import ./puzzle { Stage }
 import ./tree { Perch, Tree }
+
+pub table advice(stage: Stage) -> Str {
+  :palm       => "Crowd the right bird, and the chain will move all the watchers. Look first!"
+  :cashew     => "These birds are too fierce to crowd, but you've brought a scrap."
+  :almendro   => "Some of these birds have mates. Two low ranks can outweigh a high one."
+  :sapucaia   => "One chain won't do. Start a second while the first birds are still preening."
+  :brazil_nut => "Ten birds, three pairs and two tricks. Take good notes."
+}
 
 pub fn result(outcome: Outcome) -> Phrase {
   verb = if outcome.may_be_tie() { " held off " } else { " beat " }

@@ -4,6 +4,7 @@ import ./app { App, Pencil }
 import ./day { Day, Tricks, turns_in_day }
 import ./forecast { Forecast }
 import ./game { Game }
+import ./help
 import ./ink { Phrase, say }
 import ./keys
 import ./notebook { Notebook }
@@ -48,6 +49,7 @@ fn show_header(game: Game) {
 fn show_body(app: App) {
   (today, notes) = (app.game.day, app.game.notebook)
   match app.mode {
+    :reading_rules => help.show(width: min_columns)
     :watching => show_tree(Scene.of(today), notes, () => {
       ui.styled_text(status(today))
       show_log(app.log)

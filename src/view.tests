@@ -1,10 +1,13 @@
 // A Session runs the view with no terminal.
+import random
 
 type Player { app: App, session: ui.Session }
 
 // In tree 3 of this forest, Cal and Dot are mates, and she wins by crowding Dot.
 fn Player.new(tree_number: puzzle.TreeNumber = 3) -> Player {
-  Player { app: App.new(1, tree_number), session: ui.Session.new((80, 24)) }
+  var player = Player { app: App.new(1, tree_number), session: ui.Session.new((80, 24)) }
+  _ = player.press(" ")  // This closes the rules.
+  player
 }
 
 // Returns the text on the screen after these keys are typed.
@@ -128,4 +131,28 @@ test "a chain is shown a hop at a time, and ends by itself" {
 
   last = player.press("")
   expect last.contains("Nobody is watching the nut") and not last.contains(`\(o)/`)
+}
+
+test "the rules fit on the screen, and reading them takes no time" {
+  var player = Player.new(1)
+  screen = player.press("?")
+  expect screen.contains("You lose every argument") and screen.contains("you keep your notes.")
+  expect player.press(" ").contains("60 turns to dusk")
+}
+
+test "any keys at any size leave the game running" {
+  set_time_limit(120s)
+  var player = Player.new(each(1, 2, 5)), rng = random.new(0)
+  typed = ["h", "j", "k", "l", " ", "c", "d", "e", "n", "?", "\r", "\r", "\t", "\x1b[5~", "é"]
+  for _ in 0..20 {
+    player.session.resize((rng.between(70, 200), rng.between(20, 70)))
+    for _ in 0..50 {
+      player.session.advance(replay.beat)
+      expect not player.press(typed[rng.below(typed.size)]).is_blank()
+    }
+
+    _ = player.press("\x1br")
+  }
+
+  expect not player.session.has_quit()
 }

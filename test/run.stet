@@ -1,6 +1,5 @@
 // Types into the built program, PROGRAM, on a terminal of its own, and checks what it draws.
-//
-// Keep this to starting, a key or two and quitting. Test whole screens with a ui.Session.
+// It wins one tree, and quits.
 import exec
 import net
 import tasks
@@ -29,8 +28,8 @@ fn main() {
   terminal = Exec.stream(child, :input) else panic("it has no terminal")
   var screen = tui.Pane.new(80, 24, 0)
   wait_for(terminal, edit screen, "Almendro")
-  terminal.add("l".bytes)
-  wait_for(terminal, edit screen, "59 turns to dusk")
+  terminal.add(" ljch\r keee".bytes)
+  wait_for(terminal, edit screen, "The best nut is yours")
   terminal.add("q".bytes)
 
   // Read to the end, since it can't end while the terminal's buffer is full.
