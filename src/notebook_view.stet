@@ -32,7 +32,7 @@ fn verdict(notes: Notebook) -> Phrase {
   misfits = entries(notes.misfits()).size
   if notes.results.is_empty() { return say(" Nothing seen yet", ink.faint) }
   if misfits == 0 { return say(" Fits all you've seen", ink.good) }
-  say(" Misfits: {misfits} (press n)", ink.bad)
+  say(" {misfits.with_noun("result doesn't", "results don't")} fit", ink.bad)
 }
 
 pub fn show_results(notes: Notebook, selected: Bird, width: Size) {

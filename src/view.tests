@@ -100,7 +100,7 @@ test "she carries a bird up and down her ladder, which takes no time" {
 
 test "results that her order can't explain are flagged" {
   var player = Player.new(1)
-  expect player.press(" ".repeat(20)).contains("Misfits: ")
+  expect player.press(" ".repeat(20)).contains("1 result doesn't fit")
   expect player.press("n").contains("These don't fit your order")
 }
 
