@@ -1,7 +1,8 @@
 // Makes a tree and its flock from a seed, by drawing them at random until one is a good puzzle.
 import random { Rng }
-import ./day { Action, Day, Tricks }
+import ./day { Action, Day, Event, Tricks, Turn }
 import ./flock { Bird, PeckingOrder }
+import ./notebook { Notebook }
 import ./solver
 import ./tree { Perch, Tree, all_perches, branch_count, spot_count }
 
@@ -47,11 +48,35 @@ fn good_solution(stage: Stage, dawn: Day, order: PeckingOrder) -> List<Action>? 
   if openings.size > max_winning_openings { return none }
 
   plan = (try wins.min_by(win => win.actions.size)).actions
-  if lazy_guesses(dawn, order).any(guess => solver.is_winning(dawn, guess, plan)) {
-    none
-  } else {
-    plan
+  if lazy_guesses(dawn, order).any(guess => solver.is_winning(dawn, guess, plan)) { return none }
+  if not solver.is_winning(dawn, learnable_order(dawn, order), plan) { return none }
+  if can_get_stranded(dawn, order) { none } else { plan }
+}
+
+// Returns the true order, less any mates that she could never catch backing each other as the flock
+// bickers.
+fn learnable_order(dawn: Day, truth: PeckingOrder) -> PeckingOrder {
+  var events = List<Event>()
+  for bird in dawn.birds() {
+    for other in dawn.birds() {
+      if dawn.perches[bird].is_near(dawn.perches[other]) {
+        events.push(:bickered(truth.squabble(dawn.perches, bird, other)))
+      }
+    }
   }
+
+  var notes = Notebook.new(truth.ladder)
+  for later in solver.strolls(dawn, truth) {
+    notes.record(Turn { events: copy events, seen_from: later.you })
+  }
+
+  notes.guess()
+}
+
+// Being chased from the twig is a one-way trip, and birds may wall off the way back.
+fn can_get_stranded(dawn: Day, order: PeckingOrder) -> Bool {
+  solver.strolls(dawn, order)
+    .any(later => solver.strolls(later, order).all(back => back.you != dawn.you))
 }
 
 // Returns what a player would believe who left the ladder as she found it, or missed the mates.

@@ -56,6 +56,11 @@ fn Line.wins(self, order: PeckingOrder) -> List<Line> {
 
 pub fn wins(dawn: Day, order: PeckingOrder) -> List<Line> { Line { day: dawn }.wins(order) }
 
+// Returns the day as it would be after a walk to each perch that she can get to.
+pub fn strolls(today: Day, order: PeckingOrder) -> List<Day> {
+  Line { day: today }.walks(order).map(walk => walk.day)
+}
+
 pub fn is_winning(dawn: Day, order: PeckingOrder, plan: [Action]) -> Bool {
   var today = copy dawn
   for action in plan {
