@@ -164,6 +164,15 @@ pub fn Day.play(edit self, order: PeckingOrder, action: Action) -> Turn {
   claim if fails { identical(self, old self) }
   claim @perches.size == old @perches.size
 
+  // She sees the turn from the perch that she sidles to, or else from the one that she was on.
+  claim if succeeds {
+    if action is :sidle(direction) {
+      (old self).sidle_target(direction) == result.seen_from
+    } else {
+      result.seen_from == old @you
+    }
+  }
+
   // Only cracking gets her further into the nut, and anything else loses her grip on it.
   claim if succeeds {
     @cracks == if action is :crack and @you == @tree.twig { old @cracks + 1 } else { 0 }
