@@ -13,3 +13,16 @@
 5. The game never gives away a rank or a pair of mates that I haven't worked out.
 6. The nut opens after three quiet turns of cracking in a row, and in no other way.
 7. Every tree that I'm given can be won, but not without a trick.
+
+## Other rules
+- "Nearby" and "within reach" mean the eight perches around one. A mate has to be within reach of the perch in dispute.
+- In a flock of n, the ranks run from n down to 1. A tie goes to the holder, and mates that squabble with each other go by rank alone.
+- She witnesses a squabble if the perch in dispute is at most one branch up or down and two perches along. She always knows where every bird sits.
+- On each turn without a trick, one pair of alert neighbors bickers, in a fixed sweep from left to right. Bickering moves nobody.
+- She sidles under any birds in her way, to the next free perch. When she's bumped or chased, she goes to the best of the closest free perches.
+- A crowded bird always leaves, even if it's preening.
+- A scrap can go on any perch in sight, except her own, the twig and those above her. If nobody can beat the holder, it's wasted.
+- A preening bird doesn't watch the nut, bicker or go for scraps. It still defends its perch and backs up its mate.
+- A day has 60 turns. Aiming, the notebook and refused actions take none.
+- From the fourth day in a tree, a toucan names the first trick of a solution.
+- A tree's solution uses all of the day's tricks, and never hangs on mates that she couldn't see back each other up as the flock bickers.
