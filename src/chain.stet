@@ -106,7 +106,6 @@ fn follow(
 
   var hops = List<Hop>(), hop = first, landed = List.filled(perches.size, false)
   loop {
-    invariant perches.size == old perches.size and landed.size == perches.size
     invariant are_apart_but(perches, hop.bird) and makes_room(perches, hop)
     invariant not perches.has(tree.twig) and hop.to != tree.twig
     invariant landed.get(hop.bird) != true
