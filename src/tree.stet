@@ -20,6 +20,9 @@ pub const all_perches: List<Perch> = List.filled_by(branch_count * spot_count, i
   spot: index / branch_count,
 })
 
+// So a claim about all of these is about the whole tree.
+claim every perch: Perch { all_perches.has(perch) }
+
 // Returns none at the edge of the tree.
 pub fn Perch.next(self, direction: Direction) -> Perch? {
   branch = try Branch.of(@branch + direction.branches)
@@ -33,10 +36,17 @@ pub fn Perch.distance(self, other: Perch) -> Int {
 }
 
 // "Nearby" and "within reach" both mean one of the eight perches around this one.
-pub fn Perch.is_near(self, other: Perch) -> Bool { @distance(other) == 1 }
+pub fn Perch.is_near(self, other: Perch) -> Bool {
+  claim result
+    == (self != other and -1 <= @branch - other.branch <= 1 and -1 <= @spot - other.spot <= 1)
+
+  @distance(other) == 1
+}
 
 // Leaves hide whatever is more than one branch up or down, or two perches along.
 pub fn Perch.can_see(self, other: Perch) -> Bool {
+  claim result == (-1 <= @branch - other.branch <= 1 and -2 <= @spot - other.spot <= 2)
+
   (@branch - other.branch).abs() <= 1 and (@spot - other.spot).abs() <= 2
 }
 
@@ -48,9 +58,24 @@ pub data Tree {
 // Every bird prefers a perch with a higher number.
 pub fn Tree.comfort(self, perch: Perch) -> Int { @comforts[perch.branch][perch.spot] }
 
+spec fn Tree.is_free(self, from: Perch, taken: [Perch], perch: Perch) -> Bool {
+  perch != from and perch != @twig and not taken.has(perch)
+}
+
+// `to` is free, no free perch is closer, and none that's as close is better.
+pub spec fn Tree.is_refuge(self, from: Perch, taken: [Perch], to: Perch) -> Bool {
+  @is_free(from, taken, to) and every perch in all_perches {
+    if @is_free(from, taken, perch) {
+      from.distance(to) < from.distance(perch)
+        or (from.distance(to) == from.distance(perch) and @comfort(to) >= @comfort(perch))
+    }
+  }
+}
+
 // Returns where a bird goes if it can win nothing: the best of the closest free perches.
 pub fn Tree.refuge(self, from: Perch, taken: [Perch]) -> Perch {
   claim result != from and result != @twig and not taken.has(result)
+  claim @is_refuge(from, taken, result)
 
   free = all_perches.filter(perch => perch != from and perch != @twig and not taken.has(perch))
   free.min_by(perch => (from.distance(perch), -@comfort(perch)))
