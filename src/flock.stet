@@ -24,7 +24,16 @@ pub fn PeckingOrder.rank(self, bird: Bird) -> Int {
   @ladder.size - (@ladder.find(bird) else panic("every bird of a flock is on its ladder"))
 }
 
+pub spec fn PeckingOrder.are_mates(self, bird: Bird, other: Bird) -> Bool {
+  @pairs.has((bird, other)) or @pairs.has((other, bird))
+}
+
 pub fn PeckingOrder.mate(self, bird: Bird) -> Bird? {
+  claim match result {
+    some(mate) => @are_mates(bird, mate)
+    none => every other: Bird { not @are_mates(bird, other) }
+  }
+
   (first, second) = try @pairs.first_where(pair => pair.0 == bird or pair.1 == bird)
   if first == bird { second } else { first }
 }
@@ -80,18 +89,51 @@ pub spec fn outweighs(
   rival: Bird,
   at: Perch,
 ) -> Bool {
-  weight(order, perches, bird, rival, at) > weight(order, perches, rival, bird, at)
+  weight(order, backed(order, perches, bird, rival, at))
+    > weight(order, backed(order, perches, rival, bird, at))
 }
 
-spec fn weight(order: PeckingOrder, perches: [Perch], bird: Bird, rival: Bird, at: Perch) -> Int {
-  alone = height(order, bird)
-  mate = order.mate(bird) else return alone
-  perch = perches.get(mate) else return alone
-  if mate != rival and perch.distance(at) == 1 { alone + height(order, mate) } else { alone }
+spec fn weight(order: PeckingOrder, side: Side) -> Int {
+  height(order, side.bird) + if side.ally is some(ally) { height(order, ally) } else { 0 }
+}
+
+// A bird's mate backs it if that's within reach of the perch in dispute, and isn't the rival.
+spec fn backed(order: PeckingOrder, perches: [Perch], bird: Bird, rival: Bird, at: Perch) -> Side {
+  mate = order.mate(bird) else return Side { bird }
+  perch = perches.get(mate) else return Side { bird }
+  if mate != rival and perch.distance(at) == 1 { Side { bird, ally: mate } } else { Side { bird } }
 }
 
 spec fn height(order: PeckingOrder, bird: Bird) -> Int {
   if order.ladder.find(bird) is some(rung) { order.ladder.size - rung } else { 0 }
+}
+
+// The result agrees with this order: the stronger side won, and each ally is its bird's mate.
+pub spec fn PeckingOrder.explains(self, outcome: Outcome) -> Bool {
+  (attack, defense) = (outcome.challenger, outcome.holder)
+  outcome.challenger_won == (weight(self, attack) > weight(self, defense))
+    and (if attack.ally is some(ally) { @are_mates(attack.bird, ally) } else { true })
+    and (if defense.ally is some(ally) { @are_mates(defense.bird, ally) } else { true })
+}
+
+// What has to come of it when `bird` challenges `holder` for the perch `at`.
+pub spec fn ruling(
+  order: PeckingOrder,
+  perches: [Perch],
+  bird: Bird,
+  holder: Bird,
+  at: Perch,
+) -> Squabble {
+  claim order.explains(result.outcome)
+
+  Squabble {
+    perch: at,
+    outcome: Outcome {
+      challenger: backed(order, perches, bird, holder, at),
+      holder: backed(order, perches, holder, bird, at),
+      challenger_won: outweighs(order, perches, bird, holder, at),
+    },
+  }
 }
 
 pub fn PeckingOrder.squabble(self, perches: [Perch], challenger: Bird, holder: Bird) -> Squabble {
@@ -100,6 +142,18 @@ pub fn PeckingOrder.squabble(self, perches: [Perch], challenger: Bird, holder: B
 
   // Ranks and the mates within reach decide it, and nothing else does.
   claim result.outcome.challenger_won == outweighs(self, perches, challenger, holder, result.perch)
+
+  // The allies that it names are exactly those mates.
+  claim result == ruling(self, perches, challenger, holder, perches[holder])
+
+  // No bird backs a stranger or its own rival, or joins in from out of reach.
+  claim every side in [result.outcome.challenger, result.outcome.holder] {
+    if side.ally is some(ally) {
+      @are_mates(side.bird, ally) and perches[ally].is_near(result.perch)
+    }
+  }
+
+  claim result.outcome.challenger.ally != holder and result.outcome.holder.ally != challenger
 
   // No bird beats a higher one by itself.
   claim if result.outcome.winner().ally is none {
