@@ -1,4 +1,6 @@
 // A chain of displacements: one bird moves and ousts another, which ousts a third, and so on.
+part chain_spec
+
 import ./flock { Bird, PeckingOrder, Squabble, bird_at }
 import ./tree { Perch, Tree, all_perches }
 
@@ -12,40 +14,6 @@ pub data Hop {
 
 pub fn Hop.ousted(self) -> Bird? { @won?.outcome.holder.bird }
 
-// No two birds share a perch.
-pub spec fn are_apart(perches: [Perch]) -> Bool {
-  every a in 0..perches.size {
-    every b in 0..perches.size { a == b or perches[a] != perches[b] }
-  }
-}
-
-// The same, but for one bird, which has been ousted and hasn't landed yet.
-spec fn are_apart_but(perches: [Perch], bird: Bird) -> Bool {
-  every a in 0..perches.size {
-    every b in 0..perches.size { a == b or a == bird or b == bird or perches[a] != perches[b] }
-  }
-}
-
-// The hop ousts the bird that's in its way, if there is one, and no other.
-spec fn makes_room(perches: [Perch], hop: Hop) -> Bool {
-  match hop.ousted() {
-    some(holder) => holder != hop.bird and perches.get(holder) == hop.to
-    none => not perches.has(hop.to)
-  }
-}
-
-spec fn is_winnable(
-  order: PeckingOrder,
-  perches: [Perch],
-  landed: [Bool],
-  bird: Bird,
-  at: Perch,
-) -> Bool {
-  index = perches.find(at) else return true
-  holder = Bird.of(index) else return false
-  landed.get(holder) == false and flock.outweighs(order, perches, bird, holder, at)
-}
-
 fn can_win(order: PeckingOrder, perches: [Perch], landed: [Bool], bird: Bird, at: Perch) -> Bool {
   claim result == is_winnable(order, perches, landed, bird, at)
 
@@ -57,22 +25,14 @@ fn can_win(order: PeckingOrder, perches: [Perch], landed: [Bool], bird: Bird, at
 fn next_hop(tree: Tree, order: PeckingOrder, perches: [Perch], landed: [Bool], bird: Bird) -> Hop {
   claim result.bird == bird and result.to != tree.twig and makes_room(perches, result)
   claim if result.ousted() is some(holder) { not landed[holder] }
-
-  // It can win the perch that it takes, and no nearby perch that it can win is better.
-  claim is_winnable(order, perches, landed, bird, result.to)
-  claim every perch in all_perches {
-    if perches[bird].is_near(perch)
-        and perch != tree.twig
-        and is_winnable(order, perches, landed, bird, perch) {
-      perches[bird].is_near(result.to) and tree.comfort(result.to) >= tree.comfort(perch)
-    }
-  }
+  claim is_due(tree, order, perches, landed, result)
 
   from = perches[bird]
   nearby = all_perches.filter(perch => from.is_near(perch) and perch != tree.twig)
   winnable = nearby.filter(perch => can_win(order, perches, landed, bird, perch))
   best = winnable.max_by(perch => tree.comfort(perch))
   to = best else tree.refuge(from, perches)
+  prove is_best_choice(tree, order, perches, landed, bird, to)
 
   better = nearby.filter(perch => best is none or tree.comfort(perch) > tree.comfort(to))
   tried = better.sorted_by(perch => -tree.comfort(perch))
@@ -102,6 +62,8 @@ fn follow(
   proved require are_apart(perches) and not perches.has(tree.twig)
   proved require makes_room(perches, first) and first.to != tree.twig
   claim perches.size == old perches.size and are_apart(perches) and not perches.has(tree.twig)
+  claim result.first() == old first and is_chain(tree, order, old perches, result)
+  claim are_moved_by(old perches, perches, result)
   claim terminates
 
   var hops = List<Hop>(), hop = first, landed = List.filled(perches.size, false)
@@ -109,6 +71,11 @@ fn follow(
     invariant are_apart_but(perches, hop.bird) and makes_room(perches, hop)
     invariant not perches.has(tree.twig) and hop.to != tree.twig
     invariant landed.get(hop.bird) != true
+    invariant perches == perches_after(old perches, hops)
+      and landed == landed_after(old perches, hops)
+    invariant are_linked(tree, order, old perches, hops + [hop]) and (hops + [hop])[0] == old first
+    invariant every made in hops { landed.get(made.bird) == true }
+    invariant are_moved_by(old perches, perches, hops)
     decreases landed.count(has_landed => not has_landed)
 
     perches[hop.bird] = hop.to
@@ -128,6 +95,8 @@ pub fn displace(
 ) -> List<Hop> {
   proved require are_apart(perches) and not perches.has(tree.twig)
   claim perches.size == old perches.size and are_apart(perches) and not perches.has(tree.twig)
+  claim is_displacement(tree, order, old perches, bird, result)
+  claim are_moved_by(old perches, perches, result)
 
   first = next_hop(tree, order, perches, List.filled(perches.size, false), bird)
   follow(tree, order, edit perches, first)
@@ -147,6 +116,7 @@ pub fn lure(
   proved require are_apart(perches) and not perches.has(tree.twig)
   require to != tree.twig
   claim perches.size == old perches.size and are_apart(perches) and not perches.has(tree.twig)
+  claim are_moved_by(old perches, perches, result.hops)
 
   landed = List.filled(perches.size, false)
   winner = tempted.find_where(bird => can_win(order, perches, landed, bird, to))

@@ -1,0 +1,124 @@
+// The rules of a chain, as the claims state them.
+part of chain
+
+// No two birds share a perch.
+pub spec fn are_apart(perches: [Perch]) -> Bool {
+  every a in 0..perches.size {
+    every b in 0..perches.size { a == b or perches[a] != perches[b] }
+  }
+}
+
+// The same, but for one bird, which has been ousted and hasn't landed yet.
+spec fn are_apart_but(perches: [Perch], bird: Bird) -> Bool {
+  every a in 0..perches.size {
+    every b in 0..perches.size { a == b or a == bird or b == bird or perches[a] != perches[b] }
+  }
+}
+
+// The hop ousts the bird that's in its way, if there is one, and no other.
+spec fn makes_room(perches: [Perch], hop: Hop) -> Bool {
+  match hop.ousted() {
+    some(holder) => holder != hop.bird and perches.get(holder) == hop.to
+    none => not perches.has(hop.to)
+  }
+}
+
+spec fn is_winnable(
+  order: PeckingOrder,
+  perches: [Perch],
+  landed: [Bool],
+  bird: Bird,
+  at: Perch,
+) -> Bool {
+  index = perches.find(at) else return true
+  holder = Bird.of(index) else return false
+  landed.get(holder) == false and flock.outweighs(order, perches, bird, holder, at)
+}
+
+// The bird can win `to`, and no nearby perch that it can win is better. It goes further only if it
+// can win none of those, and then to the best of the closest free perches.
+spec fn is_best_choice(
+  tree: Tree,
+  order: PeckingOrder,
+  perches: [Perch],
+  landed: [Bool],
+  bird: Bird,
+  to: Perch,
+) -> Bool {
+  from = perches.get(bird) else return false
+  to != tree.twig
+    and is_winnable(order, perches, landed, bird, to)
+    and (from.is_near(to) or tree.is_refuge(from, perches, to))
+    and every perch in all_perches {
+      if from.is_near(perch)
+          and perch != tree.twig
+          and is_winnable(order, perches, landed, bird, perch) {
+        from.is_near(to) and tree.comfort(to) >= tree.comfort(perch)
+      }
+    }
+}
+
+// The hop is the one that the rules give a displaced bird.
+spec fn is_due(
+  tree: Tree,
+  order: PeckingOrder,
+  perches: [Perch],
+  landed: [Bool],
+  hop: Hop,
+) -> Bool {
+  opaque
+  is_best_choice(tree, order, perches, landed, hop.bird, hop.to)
+}
+
+spec fn perches_after(start: [Perch], hops: [Hop]) -> [Perch] {
+  claim result.size == start.size
+
+  last = hops.last() else return start
+  before = perches_after(start, hops[..hops.size - 1])
+  if last.bird < before.size { before.with_item_at(last.bird, last.to) } else { before }
+}
+
+spec fn landed_after(start: [Perch], hops: [Hop]) -> [Bool] {
+  claim result.size == start.size
+
+  last = hops.last() else return start.map(_ => false)
+  before = landed_after(start, hops[..hops.size - 1])
+  if last.bird < before.size { before.with_item_at(last.bird, true) } else { before }
+}
+
+// Each hop after the first is made by the bird that was just ousted, and is due to it with the
+// flock as the earlier hops left it.
+spec fn are_linked(tree: Tree, order: PeckingOrder, start: [Perch], hops: [Hop]) -> Bool {
+  if hops.size <= 1 { return true }
+
+  (earlier, hop) = (hops[..hops.size - 1], hops[hops.size - 1])
+  are_linked(tree, order, start, earlier)
+    and hops[hops.size - 2].ousted() == hop.bird
+    and is_due(tree, order, perches_after(start, earlier), landed_after(start, earlier), hop)
+}
+
+// A whole chain goes on until a hop ousts nobody.
+spec fn is_chain(tree: Tree, order: PeckingOrder, start: [Perch], hops: [Hop]) -> Bool {
+  hops.last() is some(last) and last.won is none and are_linked(tree, order, start, hops)
+}
+
+// The chain that follows when `bird` has to leave its perch.
+pub spec fn is_displacement(
+  tree: Tree,
+  order: PeckingOrder,
+  start: [Perch],
+  bird: Bird,
+  hops: [Hop],
+) -> Bool {
+  hops.first() is some(first)
+    and first.bird == bird
+    and is_due(tree, order, start, landed_after(start, []), first)
+    and is_chain(tree, order, start, hops)
+}
+
+// Each bird that hops ends on the perch that its hop names, and every other bird stays put.
+pub spec fn are_moved_by(start: [Perch], end: [Perch], hops: [Hop]) -> Bool {
+  (every hop in hops { end.get(hop.bird) == hop.to }) and every bird, perch in start {
+    end.get(bird) == perch or any hop in hops { hop.bird == bird }
+  }
+}
