@@ -34,10 +34,38 @@ fn next_hop(tree: Tree, order: PeckingOrder, perches: [Perch], landed: [Bool], b
   to = best else tree.refuge(from, perches)
   prove is_best_choice(tree, order, perches, landed, bird, to)
 
-  better = nearby.filter(perch => best is none or tree.comfort(perch) > tree.comfort(to))
-  tried = better.sorted_by(perch => -tree.comfort(perch))
-  lost = tried.filter_map(perch => challenge(order, perches, landed, bird, perch))
+  lost = losses_before(tree, order, perches, landed, bird, to)
   Hop { bird, to, lost, won: challenge(order, perches, landed, bird, to) }
+}
+
+// Returns the challenges that a bird makes, best perch first, before it settles for `to`.
+fn losses_before(
+  tree: Tree,
+  order: PeckingOrder,
+  perches: [Perch],
+  landed: [Bool],
+  bird: Bird,
+  to: Perch,
+) -> List<Squabble> {
+  proved require is_best_choice(tree, order, perches, landed, bird, to)
+  claim lists_its_losses(tree, order, perches, landed, Hop { bird, to, lost: result })
+
+  from = perches[bird]
+  better = all_perches.filter(
+    perch => from.is_near(perch)
+      and perch != tree.twig
+      and (not from.is_near(to) or tree.comfort(perch) > tree.comfort(to))
+  )
+  tried = better.sorted_by(perch => -tree.comfort(perch))
+  prove every perch in tried {
+    is_tried_first(tree, from, to, perch) and not is_winnable(order, perches, landed, bird, perch)
+  }
+
+  prove every perch in all_perches {
+    if is_tried_first(tree, from, to, perch) { tried.has(perch) }
+  }
+
+  tried.filter_map(perch => challenge(order, perches, landed, bird, perch))
 }
 
 // Returns none if the perch is free, or if its holder has just landed and can't be challenged.
@@ -48,6 +76,8 @@ fn challenge(
   bird: Bird,
   at: Perch,
 ) -> Squabble? {
+  claim result == contest(order, perches, landed, bird, at)
+
   holder = try bird_at(perches, at)
   if landed[holder] { none } else { order.squabble(perches, bird, holder) }
 }
@@ -116,12 +146,20 @@ pub fn lure(
   proved require are_apart(perches) and not perches.has(tree.twig)
   require to != tree.twig
   claim perches.size == old perches.size and are_apart(perches) and not perches.has(tree.twig)
+  claim is_scramble(tree, order, old perches, tempted, to, result.lost, result.hops)
   claim are_moved_by(old perches, perches, result.hops)
 
   landed = List.filled(perches.size, false)
   winner = tempted.find_where(bird => can_win(order, perches, landed, bird, to))
   losers = tempted[..(winner else tempted.size)]
   lost = losers.filter_map(bird => challenge(order, perches, landed, bird, to))
+  prove landed == landed_after(perches, [])
+  prove every bird in losers {
+    contest(order, perches, landed, bird, to) is some(loss) and not loss.outcome.challenger_won
+  }
+
+  prove lost.size == losers.size
+  prove every turn, loss in lost { contest(order, perches, landed, losers[turn], to) == loss }
   index = winner else return Scramble { lost, hops: [] }
 
   bird = tempted[index]

@@ -58,7 +58,50 @@ spec fn is_best_choice(
     }
 }
 
-// The hop is the one that the rules give a displaced bird.
+// The squabble that a bird has if it tries for the perch `at`.
+spec fn contest(
+  order: PeckingOrder,
+  perches: [Perch],
+  landed: [Bool],
+  bird: Bird,
+  at: Perch,
+) -> Squabble? {
+  holder = try Bird.of(try perches.find(at))
+  if landed.get(holder) == false { flock.ruling(order, perches, bird, holder, at) } else { none }
+}
+
+// A bird tries each nearby perch that's better than the one it takes, or all of them if it takes
+// none.
+spec fn is_tried_first(tree: Tree, from: Perch, to: Perch, perch: Perch) -> Bool {
+  from.is_near(perch)
+    and perch != tree.twig
+    and (not from.is_near(to) or tree.comfort(perch) > tree.comfort(to))
+}
+
+// The hop lists a loss for each perch that its bird challenged for first, and no other.
+spec fn lists_its_losses(
+  tree: Tree,
+  order: PeckingOrder,
+  perches: [Perch],
+  landed: [Bool],
+  hop: Hop,
+) -> Bool {
+  from = perches.get(hop.bird) else return false
+  are_real = every loss in hop.lost {
+    is_tried_first(tree, from, hop.to, loss.perch)
+      and contest(order, perches, landed, hop.bird, loss.perch) == loss
+      and not loss.outcome.challenger_won
+  }
+
+  are_real and every perch in all_perches {
+    if is_tried_first(tree, from, hop.to, perch)
+        and contest(order, perches, landed, hop.bird, perch) is some(loss) {
+      hop.lost.has(loss)
+    }
+  }
+}
+
+// The hop is the one that the rules give a displaced bird, with the challenges that it makes.
 spec fn is_due(
   tree: Tree,
   order: PeckingOrder,
@@ -68,6 +111,8 @@ spec fn is_due(
 ) -> Bool {
   opaque
   is_best_choice(tree, order, perches, landed, hop.bird, hop.to)
+    and hop.won == contest(order, perches, landed, hop.bird, hop.to)
+    and lists_its_losses(tree, order, perches, landed, hop)
 }
 
 spec fn perches_after(start: [Perch], hops: [Hop]) -> [Perch] {
@@ -113,6 +158,31 @@ pub spec fn is_displacement(
   hops.first() is some(first)
     and first.bird == bird
     and is_due(tree, order, start, landed_after(start, []), first)
+    and is_chain(tree, order, start, hops)
+}
+
+// The tempted birds each lose a challenge for `to`, until one can win it and starts a chain.
+pub spec fn is_scramble(
+  tree: Tree,
+  order: PeckingOrder,
+  start: [Perch],
+  tempted: [Bird],
+  to: Perch,
+  lost: [Squabble],
+  hops: [Hop],
+) -> Bool {
+  landed = landed_after(start, [])
+  are_real = every turn, loss in lost {
+    tempted.get(turn) is some(bird)
+      and contest(order, start, landed, bird, to) == loss
+      and not loss.outcome.challenger_won
+  }
+
+  first = hops.first() else return are_real and lost.size == tempted.size
+  are_real
+    and tempted.get(lost.size) == first.bird
+    and is_winnable(order, start, landed, first.bird, to)
+    and first == Hop { bird: first.bird, to, won: contest(order, start, landed, first.bird, to) }
     and is_chain(tree, order, start, hops)
 }
 
