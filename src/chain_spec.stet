@@ -192,3 +192,8 @@ pub spec fn are_moved_by(start: [Perch], end: [Perch], hops: [Hop]) -> Bool {
     end.get(bird) == perch or any hop in hops { hop.bird == bird }
   }
 }
+
+// Every challenge of a chain, lost or won, in the order that they were made.
+pub spec fn challenges_in(hops: [Hop]) -> [Squabble] {
+  hops.flat_map(hop => if hop.won is some(won) { hop.lost + [won] } else { hop.lost })
+}

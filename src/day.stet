@@ -1,5 +1,7 @@
 // One day in a tree, turn by turn. A Day holds only what anyone can see. The pecking order is
 // passed to each turn, so the same rules can play out the truth or the player's guess.
+part day_spec
+
 import ./chain { Hop }
 import ./flock { Bird, PeckingOrder, Squabble, bird_at }
 import ./tree { Direction, Perch, Tree, all_perches }
@@ -28,10 +30,16 @@ pub type Event =
 pub data Turn { events: List<Event>, seen_from: Perch }
 
 pub fn Turn.hops(self) -> List<Hop> {
+  claim result == hops_in(@events)
+
   @events.filter_map(event => if event is :hopped(hop) { some(hop) } else { none })
 }
 
-pub fn Turn.squabbles(self) -> List<Squabble> { @events.flat_map(event => event.squabbles()) }
+pub fn Turn.squabbles(self) -> List<Squabble> {
+  claim result == squabbles_in(@events)
+
+  @events.flat_map(event => event.squabbles())
+}
 
 fn Event.squabbles(self) -> List<Squabble> {
   match self {
@@ -173,6 +181,21 @@ pub fn Day.play(edit self, order: PeckingOrder, action: Action) -> Turn {
     }
   }
 
+  // Birds move only by the turn's hops. It lists each challenge that was made, and no other.
+  claim if succeeds {
+    chain.are_moved_by(old @perches, @perches, hops_in(result.events))
+  }
+
+  claim if succeeds {
+    match action {
+      :wait | :sidle(_) | :crack =>
+        is_bickering(order, old @perches, (old self).next_quarrel(), result.events)
+      :crowd(bird) => is_crowding(@tree, order, old @perches, bird, result.events)
+      :drop_scrap(perch) =>
+        is_luring(@tree, order, old @perches, (old self).tempted_by(perch), perch, result.events)
+    }
+  }
+
   // Only cracking gets her further into the nut, and anything else loses her grip on it.
   claim if succeeds {
     @cracks == if action is :crack and @you == @tree.twig { old @cracks + 1 } else { 0 }
@@ -210,28 +233,41 @@ pub fn Day.play(edit self, order: PeckingOrder, action: Action) -> Turn {
 }
 
 fn Day.bicker(self, order: PeckingOrder) -> List<Event> {
+  claim is_bickering(order, @perches, @next_quarrel(), result)
+
   (challenger, holder) = @next_quarrel() else return []
   [:bickered(order.squabble(@perches, challenger, holder))]
 }
 
 fn Day.crowd(edit self, order: PeckingOrder, bird: Bird) -> List<Event> {
+  claim is_crowding(@tree, order, old @perches, bird, result)
+  claim chain.are_moved_by(old @perches, @perches, hops_in(result))
+
   @tricks.crowds -= 1
   hops = chain.displace(@tree, order, edit @perches, bird)
-  [Event.crowded(bird)] + hops.map(hop => Event.hopped(hop)) + give_way(@tree, @perches, edit @you)
+  bump = give_way(@tree, @perches, edit @you)
+  proof trick_reads_back(:crowded(bird), [], hops, bump)
+  [Event.crowded(bird)] + hops.map(hop => Event.hopped(hop)) + bump
 }
 
 fn Day.drop_scrap(edit self, order: PeckingOrder, perch: Perch) -> List<Event> {
-  @tricks.scraps -= 1
+  claim is_luring(@tree, order, old @perches, (old self).tempted_by(perch), perch, result)
+  claim chain.are_moved_by(old @perches, @perches, hops_in(result))
+
   tempted = @tempted_by(perch)
+  @tricks.scraps -= 1
   scramble = chain.lure(@tree, order, edit @perches, tempted, perch)
   begging = scramble.lost.map(squabble => Event.begged(squabble))
   hops = scramble.hops.map(hop => Event.hopped(hop))
-  [Event.dropped(perch)] + begging + hops + give_way(@tree, @perches, edit @you)
+  bump = give_way(@tree, @perches, edit @you)
+  proof trick_reads_back(:dropped(perch), scramble.lost, scramble.hops, bump)
+  [Event.dropped(perch)] + begging + hops + bump
 }
 
 // She loses every argument, so a chain may end with a bird on her perch.
 fn give_way(tree: Tree, perches: [Perch], edit you: Perch) -> List<Event> {
   claim not perches.has(you)
+  claim result is [] | [:bumped(_, _)]
 
   bird = bird_at(perches, you) else return []
   you = tree.refuge(you, perches)

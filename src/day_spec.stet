@@ -1,0 +1,84 @@
+// What a turn's events have to be, as the claims state it.
+part of day
+
+spec fn hops_in(events: [Event]) -> [Hop] {
+  events.filter_map(event => if event is :hopped(hop) { some(hop) } else { none })
+}
+
+spec fn begging_in(events: [Event]) -> [Squabble] {
+  events.filter_map(event => if event is :begged(loss) { some(loss) } else { none })
+}
+
+pub spec fn squabbles_in(events: [Event]) -> [Squabble] {
+  events.flat_map(event => match event {
+    :bickered(squabble) | :begged(squabble) => [squabble]
+    :hopped(hop) => if hop.won is some(won) { hop.lost + [won] } else { hop.lost }
+    else => []
+  })
+}
+
+// Nobody moves, and the only squabble is the quarrel that was due, if there was one.
+spec fn is_bickering(
+  order: PeckingOrder,
+  perches: [Perch],
+  quarrel: (Bird, Bird)?,
+  events: [Event],
+) -> Bool {
+  hops_in(events).is_empty() and match quarrel {
+    some((bird, holder)) => perches.get(holder) is some(at)
+      and squabbles_in(events) == [flock.ruling(order, perches, bird, holder, at)]
+    none => squabbles_in(events).is_empty()
+  }
+}
+
+// The hops are the chain that starts with `bird`, and the squabbles are its challenges.
+spec fn is_crowding(
+  tree: Tree,
+  order: PeckingOrder,
+  perches: [Perch],
+  bird: Bird,
+  events: [Event],
+) -> Bool {
+  hops = hops_in(events)
+  chain.is_displacement(tree, order, perches, bird, hops)
+    and squabbles_in(events) == chain.challenges_in(hops)
+}
+
+// The same for a scrap, where the failed tries for it come first.
+spec fn is_luring(
+  tree: Tree,
+  order: PeckingOrder,
+  perches: [Perch],
+  tempted: [Bird],
+  scrap: Perch,
+  events: [Event],
+) -> Bool {
+  (lost, hops) = (begging_in(events), hops_in(events))
+  chain.is_scramble(tree, order, perches, tempted, scrap, lost, hops)
+    and squabbles_in(events) == lost + chain.challenges_in(hops)
+}
+
+// A trick's events give back the losses and the hops that they were made from.
+proof fn trick_reads_back(opening: Event, lost: [Squabble], hops: [Hop], bump: [Event]) {
+  require opening is :crowded(_) | :dropped(_), bump is [] | [:bumped(_, _)]
+
+  spec begging = lost.map(squabble => Event.begged(squabble))
+  spec hopping = hops.map(hop => Event.hopped(hop))
+  spec events = [opening] + begging + hopping + bump
+  claim hops_in(events) == hops and begging_in(events) == lost
+  claim squabbles_in(events) == lost + chain.challenges_in(hops)
+
+  losses_read_back(lost)
+  hops_read_back(hops)
+}
+
+proof fn losses_read_back(lost: [Squabble]) {
+  spec events = lost.map(squabble => Event.begged(squabble))
+  claim hops_in(events).is_empty(), begging_in(events) == lost, squabbles_in(events) == lost
+}
+
+proof fn hops_read_back(hops: [Hop]) {
+  spec events = hops.map(hop => Event.hopped(hop))
+  claim hops_in(events) == hops, begging_in(events).is_empty()
+  claim squabbles_in(events) == chain.challenges_in(hops)
+}
