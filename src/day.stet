@@ -83,9 +83,15 @@ pub fn Day.new(tree: Tree, take perches: List<Perch>, you: Perch, tricks: Tricks
   Day { tree, perches, preening, you, tricks }
 }
 
-pub fn Day.birds(self) -> List<Bird> { List.filled_by(@perches.size, index => Bird(index)) }
+pub fn Day.birds(self) -> List<Bird> {
+  claim every bird: Bird { result.has(bird) == (bird < @perches.size) }
+
+  List.filled_by(@perches.size, index => Bird(index))
+}
 
 fn Day.birds_from_left(self) -> List<Bird> {
+  claim every bird: Bird { result.has(bird) == (bird < @perches.size) }
+
   all_perches.filter_map(perch => bird_at(@perches, perch))
 }
 
@@ -117,9 +123,23 @@ pub fn Day.sidle_target(self, direction: Direction) -> Perch? {
 // Returns the challenger and the holder who will bicker this turn. Bickering sweeps from left to
 // right through every pair of neighbors, and they change roles with each sweep.
 pub fn Day.next_quarrel(self) -> (Bird, Bird)? {
+  claim match result {
+    some((bird, other)) => @may_bicker(bird, other)
+    none => every bird: Bird {
+      every other: Bird { not @may_bicker(bird, other) }
+    }
+  }
+
   birds = @birds_from_left().filter(bird => @is_alert(bird))
   var pairs = List<(Bird, Bird)>()
   for index, bird in birds {
+    invariant every pair in pairs { @may_bicker(pair.0, pair.1) }
+    invariant if pairs.is_empty() {
+      every a in 0..index {
+        every b in a + 1..birds.size { not @may_bicker(birds[a], birds[b]) }
+      }
+    }
+
     for other in birds[index + 1..] {
       if @perches[bird].is_near(@perches[other]) { pairs.push((bird, other)) }
     }
@@ -138,6 +158,11 @@ fn Day.can_drop_on(self, perch: Perch) -> Bool {
 // Returns the birds that would try for a scrap. The one on the poorest perch is the hungriest, and
 // goes first.
 fn Day.tempted_by(self, scrap: Perch) -> List<Bird> {
+  claim every bird: Bird { result.has(bird) == @is_alert_near(bird, scrap) }
+  claim every turn in 1..result.size {
+    @tree.comfort(@perches[result[turn - 1]]) <= @tree.comfort(@perches[result[turn]])
+  }
+
   neighbors = @birds().filter(bird => @is_alert(bird) and @perches[bird].is_near(scrap))
   neighbors.sorted_by(bird => @tree.comfort(@perches[bird]))
 }

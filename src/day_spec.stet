@@ -1,5 +1,13 @@
-// What a turn's events have to be, as the claims state it.
+// The rules of a turn, as the claims state them.
 part of day
+
+spec fn Day.is_alert_near(self, bird: Bird, at: Perch) -> Bool {
+  @preening.get(bird) == 0 and @perches.get(bird) is some(perch) and perch.is_near(at)
+}
+
+spec fn Day.may_bicker(self, bird: Bird, other: Bird) -> Bool {
+  @preening.get(other) == 0 and @perches.get(other) is some(perch) and @is_alert_near(bird, perch)
+}
 
 spec fn hops_in(events: [Event]) -> [Hop] {
   events.filter_map(event => if event is :hopped(hop) { some(hop) } else { none })
