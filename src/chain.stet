@@ -26,6 +26,7 @@ fn next_hop(tree: Tree, order: PeckingOrder, perches: [Perch], landed: [Bool], b
   claim result.bird == bird and result.to != tree.twig and makes_room(perches, result)
   claim if result.ousted() is some(holder) { not landed[holder] }
   claim is_due(tree, order, perches, landed, result)
+  claim order.explains_all(challenges_in([result]))
 
   from = perches[bird]
   nearby = all_perches.filter(perch => from.is_near(perch) and perch != tree.twig)
@@ -91,9 +92,11 @@ fn follow(
 ) -> List<Hop> {
   proved require are_apart(perches) and not perches.has(tree.twig)
   proved require makes_room(perches, first) and first.to != tree.twig
+  proved require order.explains_all(challenges_in([first]))
   claim perches.size == old perches.size and are_apart(perches) and not perches.has(tree.twig)
   claim result.first() == old first and is_chain(tree, order, old perches, result)
   claim are_moved_by(old perches, perches, result)
+  claim order.explains_all(challenges_in(result))
   claim terminates
 
   var hops = List<Hop>(), hop = first, landed = List.filled(perches.size, false)
@@ -106,6 +109,7 @@ fn follow(
     invariant are_linked(tree, order, old perches, hops + [hop]) and (hops + [hop])[0] == old first
     invariant every made in hops { landed.get(made.bird) == true }
     invariant are_moved_by(old perches, perches, hops)
+    invariant order.explains_all(challenges_in(hops)) and order.explains_all(challenges_in([hop]))
     decreases landed.count(has_landed => not has_landed)
 
     perches[hop.bird] = hop.to
@@ -127,6 +131,7 @@ pub fn displace(
   claim perches.size == old perches.size and are_apart(perches) and not perches.has(tree.twig)
   claim is_displacement(tree, order, old perches, bird, result)
   claim are_moved_by(old perches, perches, result)
+  claim order.explains_all(challenges_in(result))
 
   first = next_hop(tree, order, perches, List.filled(perches.size, false), bird)
   follow(tree, order, edit perches, first)
@@ -148,6 +153,7 @@ pub fn lure(
   claim perches.size == old perches.size and are_apart(perches) and not perches.has(tree.twig)
   claim is_scramble(tree, order, old perches, tempted, to, result.lost, result.hops)
   claim are_moved_by(old perches, perches, result.hops)
+  claim order.explains_all(result.lost) and order.explains_all(challenges_in(result.hops))
 
   landed = List.filled(perches.size, false)
   winner = tempted.find_where(bird => can_win(order, perches, landed, bird, to))

@@ -196,30 +196,17 @@ pub fn Day.play(edit self, order: PeckingOrder, action: Action) -> Turn {
   claim fails == ((old self).refusal(action) is not none)
   claim if fails { identical(self, old self) }
   claim @perches.size == old @perches.size
-
-  // She sees the turn from the perch that she sidles to, or else from the one that she was on.
-  claim if succeeds {
-    if action is :sidle(direction) {
-      (old self).sidle_target(direction) == result.seen_from
-    } else {
-      result.seen_from == old @you
-    }
-  }
+  claim if succeeds { result.seen_from == (old self).viewpoint(action) }
 
   // Birds move only by the turn's hops. It lists each challenge that was made, and no other.
   claim if succeeds {
     chain.are_moved_by(old @perches, @perches, hops_in(result.events))
   }
 
-  claim if succeeds {
-    match action {
-      :wait | :sidle(_) | :crack =>
-        is_bickering(order, old @perches, (old self).next_quarrel(), result.events)
-      :crowd(bird) => is_crowding(@tree, order, old @perches, bird, result.events)
-      :drop_scrap(perch) =>
-        is_luring(@tree, order, old @perches, (old self).tempted_by(perch), perch, result.events)
-    }
-  }
+  claim if succeeds { (old self).leads_to(order, action, result.events) }
+
+  // No squabble goes against the pecking order.
+  claim if succeeds { order.explains_all(squabbles_in(result.events)) }
 
   // Only cracking gets her further into the nut, and anything else loses her grip on it.
   claim if succeeds {
@@ -266,6 +253,7 @@ fn Day.bicker(self, order: PeckingOrder) -> List<Event> {
 
 fn Day.crowd(edit self, order: PeckingOrder, bird: Bird) -> List<Event> {
   claim is_crowding(@tree, order, old @perches, bird, result)
+  claim order.explains_all(squabbles_in(result))
   claim chain.are_moved_by(old @perches, @perches, hops_in(result))
 
   @tricks.crowds -= 1
@@ -277,6 +265,7 @@ fn Day.crowd(edit self, order: PeckingOrder, bird: Bird) -> List<Event> {
 
 fn Day.drop_scrap(edit self, order: PeckingOrder, perch: Perch) -> List<Event> {
   claim is_luring(@tree, order, old @perches, (old self).tempted_by(perch), perch, result)
+  claim order.explains_all(squabbles_in(result))
   claim chain.are_moved_by(old @perches, @perches, hops_in(result))
 
   tempted = @tempted_by(perch)

@@ -25,6 +25,20 @@ pub spec fn squabbles_in(events: [Event]) -> [Squabble] {
   })
 }
 
+// She sees a turn from the perch that she sidles to, or else from the one that she was on.
+pub spec fn Day.viewpoint(self, action: Action) -> Perch? {
+  if action is :sidle(direction) { @sidle_target(direction) } else { @you }
+}
+
+// The events have the hops and the squabbles that the rules give for this action.
+pub spec fn Day.leads_to(self, order: PeckingOrder, action: Action, events: [Event]) -> Bool {
+  match action {
+    :wait | :sidle(_) | :crack => is_bickering(order, @perches, @next_quarrel(), events)
+    :crowd(bird) => is_crowding(@tree, order, @perches, bird, events)
+    :drop_scrap(perch) => is_luring(@tree, order, @perches, @tempted_by(perch), perch, events)
+  }
+}
+
 // Nobody moves, and the only squabble is the quarrel that was due, if there was one.
 spec fn is_bickering(
   order: PeckingOrder,

@@ -116,6 +116,10 @@ pub spec fn PeckingOrder.explains(self, outcome: Outcome) -> Bool {
     and (if defense.ally is some(ally) { @are_mates(defense.bird, ally) } else { true })
 }
 
+pub spec fn PeckingOrder.explains_all(self, squabbles: [Squabble]) -> Bool {
+  every squabble in squabbles { @explains(squabble.outcome) }
+}
+
 // What has to come of it when `bird` challenges `holder` for the perch `at`.
 pub spec fn ruling(
   order: PeckingOrder,

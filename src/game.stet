@@ -15,23 +15,40 @@ pub type Game {
   pub readonly day: Day,
   pub readonly notebook: Notebook,
 }
+  // No note is ever false of this flock.
+  claim every outcome in @notebook.results { @secret.order.explains(outcome) }
+  // Nothing but a turn adds a result or takes one away.
+  claim every method except [play] { @notebook.results == old @notebook.results }
 
 pub fn Game.new(seed: u32, tree_number: TreeNumber) -> Game {
   claim result.notebook.results.is_empty()
+
+  // Her first ladder is in the order of the names, whatever the ranks are.
+  claim every rung, bird in result.notebook.ladder { bird == rung }
 
   secret = puzzle.generate(seed, tree_number)
   Game { secret, seed, tree_number, day: secret.dawn, notebook: Notebook.new(secret.dawn.birds()) }
 }
 
 pub fn Game.play(edit self, action: Action) -> Turn {
-  // Whatever is new in the notebook happened in this turn, and in her sight.
-  claim every outcome: Outcome {
-    if @notebook.results.has(outcome) and not (old @notebook.results).has(outcome) {
-      succeeds and any squabble in result.squabbles() {
-        squabble.outcome == outcome and result.seen_from.can_see(squabble.perch)
-      }
+  // The turn is played by the true order, and a refused action changes nothing.
+  claim fails == ((old @day).refusal(action) is not none)
+  claim if fails { identical(self, old self) }
+  claim if succeeds { (old @day).leads_to(@secret.order, action, result.events) }
+  claim if succeeds { result.seen_from == (old @day).viewpoint(action) }
+
+  // The notebook gains each result that she could see, gains no other, and loses none.
+  claim if succeeds {
+    every outcome: Outcome {
+      @notebook.results.has(outcome)
+        == ((old @notebook.results).has(outcome) or any squabble in result.squabbles() {
+          squabble.outcome == outcome and result.seen_from.can_see(squabble.perch)
+        })
     }
   }
+
+  // Only she sorts her ladder.
+  claim @notebook.ladder == old @notebook.ladder
 
   turn = @day.play(@secret.order, action)
   @notebook.record(turn)

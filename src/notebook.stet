@@ -33,8 +33,22 @@ pub fn Notebook.swap_rungs(edit self, first: Size, second: Size) {
   @ladder.swap(first, second)
 }
 
+// One of the two birds backed the other.
+spec fn shows_mates(outcome: Outcome, bird: Bird, other: Bird) -> Bool {
+  any side in [outcome.challenger, outcome.holder] {
+    (side.bird == bird and side.ally == other) or (side.bird == other and side.ally == bird)
+  }
+}
+
 // Her ladder, with the mates that she has seen back each other up.
 pub fn Notebook.guess(self) -> PeckingOrder {
+  claim result.ladder == @ladder
+  claim every bird: Bird {
+    every other: Bird {
+      result.are_mates(bird, other) == any outcome in @results { shows_mates(outcome, bird, other) }
+    }
+  }
+
   var pairs = List<(Bird, Bird)>()
   for outcome in @results {
     for side in [outcome.challenger, outcome.holder] {
