@@ -71,6 +71,8 @@ pub type Day {
 }
   // No two birds share a perch, and only she can land on the twig.
   claim chain.are_apart(@perches) and not @perches.has(@you) and not @perches.has(@tree.twig)
+  // Nothing but a turn changes the nut.
+  claim every method except [play] { @cracks == old @cracks }
 
 pub fn Day.new(tree: Tree, take perches: List<Perch>, you: Perch, tricks: Tricks) -> Day {
   require every a in 0..perches.size {
@@ -78,6 +80,7 @@ pub fn Day.new(tree: Tree, take perches: List<Perch>, you: Perch, tricks: Tricks
   }
 
   require not perches.has(you) and not perches.has(tree.twig) and you != tree.twig
+  claim result.cracks == 0 and result.you != result.tree.twig
 
   preening = List.filled(perches.size, Size(0))
   Day { tree, perches, preening, you, tricks }
@@ -95,7 +98,11 @@ fn Day.birds_from_left(self) -> List<Bird> {
   all_perches.filter_map(perch => bird_at(@perches, perch))
 }
 
-pub fn Day.is_won(self) -> Bool { @cracks >= cracks_needed }
+pub fn Day.is_won(self) -> Bool {
+  claim result == (@cracks >= 3)
+
+  @cracks >= cracks_needed
+}
 
 pub fn Day.is_over(self) -> Bool { @is_won() or @turn >= turns_in_day }
 
@@ -109,7 +116,11 @@ pub fn Day.is_watching_nut(self, bird: Bird) -> Bool {
 }
 
 // A turn is quiet if there are none of these.
-pub fn Day.watchers(self) -> List<Bird> { @birds().filter(bird => @is_watching_nut(bird)) }
+pub fn Day.watchers(self) -> List<Bird> {
+  claim every bird: Bird { result.has(bird) == @is_alert_near(bird, @tree.twig) }
+
+  @birds().filter(bird => @is_watching_nut(bird))
+}
 
 // She ducks under any birds in her way, as far as the next free perch.
 pub fn Day.sidle_target(self, direction: Direction) -> Perch? {
@@ -219,6 +230,20 @@ pub fn Day.play(edit self, order: PeckingOrder, action: Action) -> Turn {
     every bird, perch in @perches { not perch.is_near(@tree.twig) or @preening.get(bird) != 0 }
   }
 
+  // She can always crack from the twig before dusk, and a third crack opens the nut.
+  claim if action is :crack and old @you == @tree.twig and old @turn < 60 and old @cracks < 3 {
+    succeeds and (old @cracks < 2 or @cracks == 3)
+  }
+
+  // She keeps her perch unless a bird takes it, or it's the twig and the nut is watched.
+  claim if succeeds and @you != result.seen_from {
+    (@perches.has(result.seen_from) or (result.seen_from == @tree.twig and @is_nut_watched()))
+      and @tree.is_refuge(result.seen_from, @perches, @you)
+  }
+
+  // A bird preens for six turns after it hops, and for no other reason.
+  claim if succeeds { is_a_turn_later(old @preening, @preening, result.events) }
+
   if @refusal(action) is some(reason) { fail reason }
 
   @cracks = if action is :crack { @cracks + 1 } else { 0 }
@@ -234,11 +259,16 @@ pub fn Day.play(edit self, order: PeckingOrder, action: Action) -> Turn {
     :drop_scrap(perch) => @drop_scrap(order, perch)
   }
 
+  prove @you == seen_from
+    or (@perches.has(seen_from) and @tree.is_refuge(seen_from, @perches, @you))
+  prove @you == seen_from or @you != @tree.twig
   @pass_time(events)
   if @you == @tree.twig and not @is_won() and @watchers().first() is some(watcher) {
     @you = @tree.refuge(@you, @perches)
     @cracks = 0
     events.push(:chased(watcher, @you))
+    prove @is_alert_near(watcher, @tree.twig)
+    prove @is_nut_watched()
   }
 
   Turn { events, seen_from }
@@ -281,6 +311,7 @@ fn Day.drop_scrap(edit self, order: PeckingOrder, perch: Perch) -> List<Event> {
 // She loses every argument, so a chain may end with a bird on her perch.
 fn give_way(tree: Tree, perches: [Perch], edit you: Perch) -> List<Event> {
   claim not perches.has(you)
+  claim you == old you or (perches.has(old you) and tree.is_refuge(old you, perches, you))
   claim result is [] | [:bumped(_, _)]
 
   bird = bird_at(perches, you) else return []
@@ -289,6 +320,9 @@ fn give_way(tree: Tree, perches: [Perch], edit you: Perch) -> List<Event> {
 }
 
 fn Day.pass_time(edit self, events: [Event]) {
+  claim identical(self, Day { ..old self, turn: @turn, preening: @preening })
+  claim @turn == old @turn + 1 and is_a_turn_later(old @preening, @preening, events)
+
   @turn += 1
   for edit turns in @preening {
     if turns > 0 { turns -= 1 }

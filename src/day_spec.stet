@@ -9,8 +9,22 @@ spec fn Day.may_bicker(self, bird: Bird, other: Bird) -> Bool {
   @preening.get(other) == 0 and @perches.get(other) is some(perch) and @is_alert_near(bird, perch)
 }
 
+pub spec fn Day.is_nut_watched(self) -> Bool {
+  any bird: Bird { @is_alert_near(bird, @tree.twig) }
+}
+
 spec fn hops_in(events: [Event]) -> [Hop] {
   events.filter_map(event => if event is :hopped(hop) { some(hop) } else { none })
+}
+
+spec fn is_a_turn_later(preening: [Size], later: [Size], events: [Event]) -> Bool {
+  later.size == preening.size and every bird, turns in preening {
+    later[bird] == if has_hop(events, bird) { 6 } else { max(turns - 1, 0) }
+  }
+}
+
+spec fn has_hop(events: [Event], bird: Int) -> Bool {
+  any event in events { event is :hopped(hop) and hop.bird == bird }
 }
 
 spec fn begging_in(events: [Event]) -> [Squabble] {
