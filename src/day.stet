@@ -81,6 +81,11 @@ pub fn Day.new(tree: Tree, take perches: List<Perch>, you: Perch, tricks: Tricks
 
   require not perches.has(you) and not perches.has(tree.twig) and you != tree.twig
   claim result.cracks == 0 and result.you != result.tree.twig
+  claim every bird: Bird {
+    if (old perches).get(bird) is some(perch) and perch.is_near(tree.twig) {
+      result.is_nut_guarded()
+    }
+  }
 
   preening = List.filled(perches.size, Size(0))
   Day { tree, perches, preening, you, tricks }
@@ -243,6 +248,11 @@ pub fn Day.play(edit self, order: PeckingOrder, action: Action) -> Turn {
 
   // A bird preens for six turns after it hops, and for no other reason.
   claim if succeeds { is_a_turn_later(old @preening, @preening, result.events) }
+
+  // Only a trick gets the watchers away from the nut.
+  claim if (old self).is_nut_guarded() and action is :wait | :sidle(_) | :crack {
+    @is_nut_guarded()
+  }
 
   if @refusal(action) is some(reason) { fail reason }
 

@@ -13,6 +13,11 @@ pub spec fn Day.is_nut_watched(self) -> Bool {
   any bird: Bird { @is_alert_near(bird, @tree.twig) }
 }
 
+// The nut is whole, she isn't at it, and a bird would chase her off if she were.
+pub spec fn Day.is_nut_guarded(self) -> Bool {
+  @cracks == 0 and @you != @tree.twig and @is_nut_watched()
+}
+
 spec fn hops_in(events: [Event]) -> [Hop] {
   events.filter_map(event => if event is :hopped(hop) { some(hop) } else { none })
 }

@@ -4,6 +4,7 @@ import ./day { Action, Day, Turn }
 import ./flock { Outcome }
 import ./notebook { Notebook }
 import ./puzzle { Puzzle, TreeNumber }
+import ./solver
 
 const first_day_with_hint = 4
 
@@ -19,9 +20,16 @@ pub type Game {
   claim every outcome in @notebook.results { @secret.order.explains(outcome) }
   // Nothing but a turn adds a result or takes one away.
   claim every method except [play] { @notebook.results == old @notebook.results }
+  // Each morning the tree can be won, and its nut is guarded.
+  claim solver.is_winning(@secret.dawn, @secret.order, @secret.solution)
+  claim @secret.dawn.is_nut_guarded()
+  claim every method { identical(@secret, old @secret) }
+  // Any turn that she starts on the twig is a quiet one.
+  claim if @day.you == @day.tree.twig and @day.cracks < 3 { not @day.is_nut_watched() }
 
 pub fn Game.new(seed: u32, tree_number: TreeNumber) -> Game {
   claim result.notebook.results.is_empty()
+  claim identical(result.day, result.secret.dawn)
 
   // Her first ladder is in the order of the names, whatever the ranks are.
   claim every rung, bird in result.notebook.ladder { bird == rung }
@@ -57,6 +65,8 @@ pub fn Game.play(edit self, action: Action) -> Turn {
 
 // Every morning finds the flock on the same perches, so the notebook is still good.
 pub fn Game.start_next_day(edit self) {
+  claim identical(@day, @secret.dawn)
+
   @day = @secret.dawn
   @day_number += 1
 }

@@ -28,6 +28,12 @@ pub data Puzzle { dawn: Day, order: PeckingOrder, solution: List<Action> }
 
 pub fn generate(seed: u32, number: TreeNumber) -> Puzzle {
   claim solver.is_winning(result.dawn, result.order, result.solution)
+  claim result.dawn.is_nut_guarded()
+
+  // No plan wins without a trick, however long it is.
+  claim every plan: List<Action> {
+    if solver.is_winning(result.dawn, result.order, plan) { solver.has_trick(plan) }
+  }
 
   stage = stage_of(number)
   var rng = random.stream(seed, number)
@@ -103,11 +109,16 @@ fn random_tree(edit rng: Rng) -> Tree {
 }
 
 fn random_dawn(stage: Stage, edit rng: Rng) -> Day {
+  claim result.is_nut_guarded()
+
   home = random_tree(edit rng)
   var perches = rng.sample(all_perches.filter(perch => perch.is_near(home.twig)), stage.watchers)
+  prove perches.size > 0 by { has_a_neighbor(home.twig) }
 
   // Each of the others, and last of all the player, sits beside another bird if there's room.
   while perches.size <= stage.birds {
+    invariant 0 < perches.size <= stage.birds + 1 and perches[0].is_near(home.twig)
+
     var free = all_perches.filter(perch => perch.distance(home.twig) > 1 and not perches.has(perch))
     rng.shuffle(edit free)
     beside_a_bird = free.first_where(perch => perches.any(other => other.is_near(perch)))
@@ -115,8 +126,16 @@ fn random_dawn(stage: Stage, edit rng: Rng) -> Day {
   }
 
   you = perches.remove(stage.birds)
+  spec post = perches[0]
   rng.shuffle(edit perches)
+  prove perches.find(post) is some(watcher) and perches.get(Bird(watcher)) == post
   Day.new(home, perches, you, Tricks { crowds: stage.crowds, scraps: stage.scraps })
+}
+
+proof fn has_a_neighbor(twig: Perch) {
+  claim any perch in all_perches { perch.is_near(twig) }
+
+  prove all_perches.has(Perch { ..twig, spot: if twig.spot == 0 { 1 } else { twig.spot - 1 } })
 }
 
 fn random_order(stage: Stage, dawn: Day, edit rng: Rng) -> PeckingOrder {

@@ -1,3 +1,5 @@
+import ./tree { Direction }
+
 test "a tree starts with its nut watched, and its solution wins with time left to watch" {
   set_time_limit(120s)
   number = each(1..=6)
@@ -23,6 +25,34 @@ test "no tree can be won without a trick" (seed: u32, stage: Stage, actions: Lis
     _ = today.play(order, action) catch _ { continue }
     expect today.cracks == 0
   }
+}
+
+test "if she does reach the twig with no trick, she's chased off at once" {
+  made = generate(1, each(1..=3))
+  var arrivals = 0
+  for stroll in solver.strolls(made.dawn, made.order) {
+    for way in Direction.all.filter(way => stroll.sidle_target(way) == stroll.tree.twig) {
+      var today = copy stroll
+      expect today.play(made.order, :sidle(way)).events.last() is some(:chased(_, _))
+      expect today.play(made.order, :crack) fails :not_at_nut
+      arrivals += 1
+    }
+  }
+
+  expect arrivals > 0
+}
+
+test "each bird has one rank and at most one mate, and each perch its own number" (
+  seed: u32,
+  stage: Stage,
+) {
+  var rng = random.new(seed)
+  dawn = random_dawn(stage, edit rng)
+  order = random_order(stage, dawn, edit rng)
+  expect order.ladder.sorted() == dawn.birds()
+  expect Set.of(order.pairs.map(pair => pair.0) + order.pairs.map(pair => pair.1)).size
+    == 2 * stage.pairs
+  expect Set.of(all_perches.map(perch => dawn.tree.comfort(perch))).size == all_perches.size
 }
 
 // Now and then all the watchers sit along the tree's edge, with no room beside them.

@@ -61,9 +61,17 @@ pub fn strolls(today: Day, order: PeckingOrder) -> List<Day> {
   Line { day: today }.walks(order).map(walk => walk.day)
 }
 
+pub spec fn has_trick(plan: [Action]) -> Bool {
+  any action in plan { action is :crowd(_) | :drop_scrap(_) }
+}
+
 pub fn is_winning(dawn: Day, order: PeckingOrder, plan: [Action]) -> Bool {
+  claim if result and dawn.is_nut_guarded() { has_trick(plan) }
+
   var today = copy dawn
-  for action in plan {
+  for done, action in plan {
+    invariant if dawn.is_nut_guarded() { today.is_nut_guarded() or has_trick(plan[..done]) }
+
     _ = today.play(order, action) catch _ { return false }
   }
 
