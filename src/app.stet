@@ -75,16 +75,12 @@ pub fn App.play(edit self, action: Action) {
   }
 
   for event in turn.events { @log.push(story.tell(@game.day.tree, turn.seen_from, event)) }
-  if action.is_trick() { @mode = :replaying(Replay { before, turn }) }
+  if action.is_trick() { @mode = :replaying(Replay.new(before, turn)) }
 }
 
 pub fn App.advance_replay(edit self) {
   :replaying(current) = @mode else return
-  @mode = if current.events_left() == 0 {
-    :watching
-  } else {
-    :replaying(Replay { ..current, shown: current.shown + 1 })
-  }
+  @mode = if current.events_left() == 0 { :watching } else { :replaying(current.advanced()) }
 }
 
 pub fn App.move_pencil(edit self, pencil: Pencil, step: Int) {

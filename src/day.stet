@@ -224,6 +224,11 @@ pub fn Day.play(edit self, order: PeckingOrder, action: Action) -> Turn {
   // No squabble goes against the pecking order.
   claim if succeeds { order.explains_all(squabbles_in(result.events)) }
 
+  // The log tells of every try for a scrap, so they all have to be in sight.
+  claim if succeeds {
+    every loss in begging_in(result.events) { result.seen_from.can_see(loss.perch) }
+  }
+
   // Only cracking gets her further into the nut, and anything else loses her grip on it.
   claim if succeeds {
     @cracks == if action is :crack and @you == @tree.twig { old @cracks + 1 } else { 0 }
@@ -272,6 +277,7 @@ pub fn Day.play(edit self, order: PeckingOrder, action: Action) -> Turn {
   prove @you == seen_from
     or (@perches.has(seen_from) and @tree.is_refuge(seen_from, @perches, @you))
   prove @you == seen_from or @you != @tree.twig
+  prove every loss in begging_in(events) { seen_from.can_see(loss.perch) }
   @pass_time(events)
   if @you == @tree.twig and not @is_won() and @watchers().first() is some(watcher) {
     @you = @tree.refuge(@you, @perches)
@@ -285,14 +291,14 @@ pub fn Day.play(edit self, order: PeckingOrder, action: Action) -> Turn {
 }
 
 fn Day.bicker(self, order: PeckingOrder) -> List<Event> {
-  claim is_bickering(order, @perches, @next_quarrel(), result)
+  claim is_bickering(order, @perches, @next_quarrel(), result) and begging_in(result).is_empty()
 
   (challenger, holder) = @next_quarrel() else return []
   [:bickered(order.squabble(@perches, challenger, holder))]
 }
 
 fn Day.crowd(edit self, order: PeckingOrder, bird: Bird) -> List<Event> {
-  claim is_crowding(@tree, order, old @perches, bird, result)
+  claim is_crowding(@tree, order, old @perches, bird, result) and begging_in(result).is_empty()
   claim order.explains_all(squabbles_in(result))
   claim chain.are_moved_by(old @perches, @perches, hops_in(result))
 
@@ -305,6 +311,7 @@ fn Day.crowd(edit self, order: PeckingOrder, bird: Bird) -> List<Event> {
 
 fn Day.drop_scrap(edit self, order: PeckingOrder, perch: Perch) -> List<Event> {
   claim is_luring(@tree, order, old @perches, (old self).tempted_by(perch), perch, result)
+  claim every loss in begging_in(result) { loss.perch == perch }
   claim order.explains_all(squabbles_in(result))
   claim chain.are_moved_by(old @perches, @perches, hops_in(result))
 

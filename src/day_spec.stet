@@ -99,6 +99,24 @@ spec fn is_luring(
     and squabbles_in(events) == lost + chain.challenges_in(hops)
 }
 
+// The two differ at most in squabbles that she can't see. She always knows who moves where.
+pub spec fn Event.looks_like(self, other: Event, seen_from: Perch) -> Bool {
+  match (self, other) {
+    (:bickered(a), :bickered(b)) =>
+      a == b or not (seen_from.can_see(a.perch) or seen_from.can_see(b.perch))
+    (:hopped(a), :hopped(b)) => a.bird == b.bird
+      and a.to == b.to
+      and a.ousted() == b.ousted()
+      and in_sight(a.lost, seen_from) == in_sight(b.lost, seen_from)
+      and (a.won == b.won or not seen_from.can_see(a.to))
+    else => self == other
+  }
+}
+
+spec fn in_sight(squabbles: [Squabble], seen_from: Perch) -> [Squabble] {
+  squabbles.filter(squabble => seen_from.can_see(squabble.perch))
+}
+
 // A trick's events give back the losses and the hops that they were made from.
 proof fn trick_reads_back(opening: Event, lost: [Squabble], hops: [Hop], bump: [Event]) {
   require opening is :crowded(_) | :dropped(_), bump is [] | [:bumped(_, _)]

@@ -50,6 +50,12 @@ pub fn tell(home: Tree, seen_from: Perch, event: Event) -> Phrase {
   }
 }
 
+// What she's told doesn't depend on any squabble that's out of sight.
+pub proof fn tells_only_what_she_saw(home: Tree, seen_from: Perch, event: Event, other: Event) {
+  require event.looks_like(other, seen_from)
+  claim tell(home, seen_from, event) == tell(home, seen_from, other)
+}
+
 fn tell_hop(home: Tree, seen_from: Perch, hop: Hop) -> Phrase {
   var line = name(hop.bird)
   losses = hop.lost.filter(squabble => seen_from.can_see(squabble.perch))
