@@ -2,7 +2,7 @@
 import ./day { Action, Refusal }
 import ./game { Game }
 import ./ink { Phrase, say }
-import ./puzzle { TreeNumber }
+import ./puzzle
 import ./replay { Replay }
 import ./story
 
@@ -27,8 +27,8 @@ pub type App {
   pub notice: Text = "",                // why the last key did nothing
 }
 
-pub fn App.new(seed: u32, tree_number: TreeNumber) -> App {
-  var app = App { game: Game.new(seed, tree_number) }
+pub fn App.new(take game: Game) -> App {
+  var app = App { game }
   app.greet_dawn()
   app
 }

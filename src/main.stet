@@ -7,6 +7,7 @@ import screen_io { ScreenIo }
 import terminal
 import extra/term_ui as ui
 import ./app { App }
+import ./game { Game }
 import ./view
 
 // Work out a flock's pecking order, and trick your way to the best nut.
@@ -41,7 +42,7 @@ fn run_on_screen(edit app: App) -> ui.Ending {
 fn main() -> u8 {
   options = cli.read<Options>("macaw") catch e { return cli.report(e) }
   seed = options.seed else u32(Random.below(random_seeds))
-  var app = App.new(seed, options.tree)
+  var app = App.new(Game.new(seed, options.tree))
   ending = run_on_screen(edit app) catch e {
     return io.report(1, "macaw: can't use the terminal: {e}")
   }

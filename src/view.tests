@@ -5,7 +5,7 @@ type Player { app: App, session: ui.Session }
 
 // In tree 3 of this forest, Cal and Dot are mates, and she wins by crowding Dot.
 fn Player.new(tree_number: puzzle.TreeNumber = 3) -> Player {
-  var player = Player { app: App.new(1, tree_number), session: ui.Session.new((80, 24)) }
+  var player = Player { app: App.new(Game.new(1, tree_number)), session: ui.Session.new((80, 24)) }
   _ = player.press(" ")  // This closes the rules.
   player
 }

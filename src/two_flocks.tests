@@ -1,0 +1,154 @@
+// Helpers to play one day in two flocks that she can't tell apart, and to compare their screens.
+import random { Rng }
+import extra/term_ui as ui
+import ./app { App }
+import ./day { Action, Day, Event, Turn }
+import ./flock { Bird, PeckingOrder, Squabble }
+import ./game { Game }
+import ./ink { Phrase }
+import ./replay
+import ./tree { Direction, Perch }
+import ./view
+
+// Returns a few possible actions, with a trick now and then.
+pub fn random_outing(take today: Day, order: PeckingOrder, edit rng: Rng) -> List<Action> {
+  var actions = List<Action>()
+  while actions.size < 8 and not today.is_over() {
+    tricks = today.possible_crowds() + today.possible_scraps()
+    others = Direction.all.map(way => Action.sidle(way)) + [:wait, :crack]
+    choices = if not tricks.is_empty() and rng.below(3) == 0 { tricks } else { others }
+    action = choices[rng.below(choices.size)]
+    _ = today.play(order, action) catch _ { continue }
+    actions.push(action)
+  }
+
+  actions
+}
+
+// Returns the turns up to the first action that's refused.
+fn turns(take today: Day, order: PeckingOrder, actions: [Action]) -> List<Turn> {
+  var played = List<Turn>()
+  for action in actions {
+    played.push(today.play(order, action) catch _ { break })
+  }
+
+  played
+}
+
+// All that she may learn from a turn.
+data Sighting { moves: List<(Bird, Perch)>, witnessed: List<Squabble> }
+
+fn sightings(dawn: Day, order: PeckingOrder, actions: [Action]) -> List<Sighting> {
+  turns(dawn, order, actions).map(turn => Sighting {
+    moves: turn.hops().map(hop => (hop.bird, hop.to)),
+    witnessed: turn.squabbles().filter(squabble => turn.seen_from.can_see(squabble.perch)),
+  })
+}
+
+// Changes ranks and mates at random, and keeps each change that she wouldn't notice.
+pub fn lookalike(
+  dawn: Day,
+  take order: PeckingOrder,
+  actions: [Action],
+  edit rng: Rng,
+) -> PeckingOrder {
+  seen = sightings(dawn, order, actions)
+  for _ in 0..100 {
+    [bird, other] = rng.sample(dawn.birds(), 2) else panic("a flock has several birds")
+    var changed = copy order
+    if rng.below(2) == 0 {
+      changed.ladder.swap(rng.below(order.ladder.size), rng.below(order.ladder.size))
+    } else {
+      changed.pairs.retain(pair => [pair.0, pair.1].all(mate => mate != bird and mate != other))
+      changed.pairs.push((bird, other))
+    }
+
+    if sightings(dawn, changed, actions) == seen { order = changed }
+  }
+
+  order
+}
+
+// Returns each event that goes another way under the second order, with what it is there.
+pub fn differences(
+  dawn: Day,
+  first: PeckingOrder,
+  second: PeckingOrder,
+  actions: [Action],
+) -> List<(Event, Event)> {
+  ones = turns(dawn, first, actions).flat_map(turn => turn.events)
+  others = turns(dawn, second, actions).flat_map(turn => turn.events)
+  List.filled_by(ones.size, index => (ones[index], others[index])).filter(pair => pair.0 != pair.1)
+}
+
+type Window { app: App, session: ui.Session }
+
+fn Window.new(take game: Game) -> Window {
+  Window { app: App.new(game), session: ui.Session.new((80, 24)) }
+}
+
+// Returns the screen's rows with their colors, a beat after the key is typed.
+fn Window.press(edit self, key: Str) -> List<Phrase> {
+  @session.send_keys(key, uses_alt: false)
+  @session.advance(replay.beat)
+  @session.render((edit provider) => with ui.View = edit provider { view.show(edit @app) }).runs()
+}
+
+type Twins { one: Window, other: Window }
+
+fn Twins.press(edit self, key: Str) {
+  expect @one.press(key) == @other.press(key)
+  expect @one.app.log == @other.app.log  // Some of it may have scrolled off the screen.
+}
+
+table key_for(action: Action) -> Str {
+  :wait          => "."
+  :sidle(:left)  => "h"
+  :sidle(:down)  => "j"
+  :sidle(:up)    => "k"
+  :sidle(:right) => "l"
+  :crack         => "e"
+  :crowd(_)      => "c"
+  :drop_scrap(_) => "d"
+}
+
+// For a trick, this looks at the forecast of every choice, and then at each picture of the replay.
+fn Twins.play(edit self, action: Action) {
+  @press(key_for(action))
+  if not action.is_trick() { return }
+
+  :aiming(aim) = copy @one.app.mode else panic("the trick can be aimed")
+  index = aim.choices.find(action) else panic("the trick is one of the choices")
+  for _ in 0..aim.choices.size + index { @press("\t") }
+  @press("\r")
+  expect @one.app.mode is :replaying(_)
+  while @one.app.mode is :replaying(_) { @press("") }
+}
+
+// Reads what the notebook has on each bird, moves the last one up, and then reads the rules.
+fn Twins.browse(edit self) {
+  @press("n")
+  for _ in 0..@one.app.game.notebook.ladder.size { @press("j") }
+  for key in [" ", "k", " ", "\x1b[6~"] { @press(key) }
+  expect @one.app.mode is :writing(_)
+
+  for key in ["n", "?"] { @press(key) }
+  expect @one.app.mode is :reading_rules
+  @press(" ")
+}
+
+// Plays the actions by their keys in both games, and compares the screens after every key.
+pub fn expect_same_screens(one: Game, other: Game, actions: [Action]) {
+  var twins = Twins { one: Window.new(one), other: Window.new(other) }
+  for key in ["", " "] { twins.press(key) }
+  for index, action in actions {
+    if index == actions.size / 2 { twins.browse() }
+    twins.play(action)
+  }
+
+  expect twins.one.app.game.day.turn == actions.size
+  twins.browse()
+
+  // She roosts just twice, since the toucan's hint on the fourth day is meant to tell.
+  for key in ["r", "r", "e"] { twins.press(key) }
+}
