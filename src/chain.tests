@@ -45,6 +45,8 @@ test "the hops of any chain tell what happened" (seed: u32, bird: Bird) {
   for hop in displace(sample_tree(), order, edit perches, bird) {
     expect replayed[hop.bird] == start[hop.bird] and hop.to != start[hop.bird]
     expect hop.lost.all(squabble => squabble.outcome.loser().bird == hop.bird)
+    tried = hop.lost.map(squabble => sample_tree().comfort(squabble.perch))
+    expect tried.reversed().is_sorted() and Set.of(tried).size == tried.size
     if hop.won is some(squabble) { expect squabble.outcome.winner().bird == hop.bird }
     replayed[hop.bird] = hop.to
   }

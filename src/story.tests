@@ -1,4 +1,4 @@
-import ./fixtures { ada, bix, cal, dot, plain_order, sample_day }
+import ./fixtures { ada, bix, cal, dot, numbered, plain_order, sample_day }
 import ./flock { Bird, PeckingOrder }
 
 fn told(take today: day.Day, deed: Action, take pairs: List<(Bird, Bird)> = []) -> List<Text> {
@@ -20,6 +20,11 @@ test "a hop names the allies that took part" {
   lines = told(sample_day([17, 1, 11, 16], you: 2), :crowd(bix), [(bix, dot)])
   expect lines[1] == "Bix gives way to Ada (despite Dot), then ousts Cal from 11, backed by Dot."
   expect lines[2] == "Cal gives way to Ada, then flaps off to 10, behind the leaves."
+}
+
+test "a failed try for a scrap names the loser first" {
+  lines = told(sample_day([15, 18, 2, 20], you: 11), :drop_scrap(numbered(18)))
+  expect lines[1] == "Cal wants it, but gives way to Bix." and lines[2] == "Ada ousts Bix from 18."
 }
 
 test "bickering is told if it's in sight, and only heard if it isn't" {

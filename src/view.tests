@@ -90,6 +90,28 @@ test "the notebook starts empty, and lists a result and its mates once she has s
   expect screen.contains("Cal+Dot held off Flo") and screen.contains("Cal ♥ Dot")
 }
 
+test "a notebook that's longer than its page shows every result, and no other" {
+  set_time_limit(120s)
+  var player = Player.new(5), rng = random.new(0)
+  moves = ["h", "j", "k", "l", "h", "j", "k", "l", "c\r ", "d\r "]
+  for _ in 0..20 {
+    _ = player.press(List.filled_by(40, _ => moves[rng.below(moves.size)]).join("") + "r")
+  }
+
+  results = player.app.game.notebook.results
+  expected = Set.of(results.map(outcome => ink.plain(story.result(outcome))))
+  expect expected.size > min_rows
+
+  var listed = Set<Text>()
+  for key in ["n", "\x1b[6~", "\x1b[6~", "\x1b[6~"] {
+    page = player.press(key).replace("┃", "")  // without its scroll bar
+    cells = page.split_text("│").map(cell => "{cell.trim()}")
+    listed.extend(cells.filter(cell => cell.contains(" beat ") or cell.contains(" held off ")))
+  }
+
+  expect listed == expected
+}
+
 test "she carries a bird up and down her ladder, which takes no time" {
   var player = Player.new()
   expect player.press("njj kkk").contains("↕  8 Cal")
