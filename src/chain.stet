@@ -35,7 +35,7 @@ fn next_hop(tree: Tree, order: PeckingOrder, perches: [Perch], landed: [Bool], b
   to = best else tree.refuge(from, perches)
   prove is_best_choice(tree, order, perches, landed, bird, to)
 
-  lost = losses_before(tree, order, perches, landed, bird, to)
+  lost = losses_before(tree, order, perches, landed, bird, nearby, to)
   Hop { bird, to, lost, won: challenge(order, perches, landed, bird, to) }
 }
 
@@ -46,17 +46,16 @@ fn losses_before(
   perches: [Perch],
   landed: [Bool],
   bird: Bird,
+  nearby: [Perch],
   to: Perch,
 ) -> List<Squabble> {
   proved require is_best_choice(tree, order, perches, landed, bird, to)
+  proved require nearby
+    == all_perches.filter(perch => perches[bird].is_near(perch) and perch != tree.twig)
   claim lists_its_losses(tree, order, perches, landed, Hop { bird, to, lost: result })
 
   from = perches[bird]
-  better = all_perches.filter(
-    perch => from.is_near(perch)
-      and perch != tree.twig
-      and (not from.is_near(to) or tree.comfort(perch) > tree.comfort(to))
-  )
+  better = nearby.filter(perch => not from.is_near(to) or tree.comfort(perch) > tree.comfort(to))
   tried = better.sorted_by(perch => -tree.comfort(perch))
   prove every perch in tried {
     is_tried_first(tree, from, to, perch) and not is_winnable(order, perches, landed, bird, perch)
