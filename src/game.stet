@@ -20,8 +20,7 @@ pub type Game {
   claim every outcome in @notebook.results { @secret.order.explains(outcome) }
   // Nothing but a turn adds a result or takes one away.
   claim every method except [play] { @notebook.results == old @notebook.results }
-  // Each morning the tree can be won, and its nut is guarded.
-  claim solver.is_winning(@secret.dawn, @secret.order, @secret.solution)
+  // Each morning the nut is guarded, and the puzzle is the same.
   claim @secret.dawn.is_nut_guarded()
   claim every method { identical(@secret, old @secret) }
   // Any turn that she starts on the twig is a quiet one.
@@ -30,6 +29,7 @@ pub type Game {
 pub fn Game.new(seed: u32, tree_number: TreeNumber) -> Game {
   claim result.notebook.results.is_empty()
   claim identical(result.day, result.secret.dawn)
+  claim solver.is_winning(result.day, result.secret.order, result.secret.solution)
 
   // Her first ladder is in the order of the names, whatever the ranks are.
   claim every rung, bird in result.notebook.ladder { bird == rung }

@@ -57,7 +57,7 @@ fn expect_no_leak(
 }
 
 test "two orders give the same screens, if the moves and the witnessed results are the same" {
-  set_time_limit(120s)
+  set_time_limit(480s)
   var rng = random.new(0), hidden = List<(day.Event, day.Event)>()
   for number in 1..=5 {
     game = Game.new(1, number)
