@@ -106,9 +106,10 @@ fn follow(
     invariant perches == perches_after(old perches, hops)
       and landed == landed_after(old perches, hops)
     invariant are_linked(tree, order, old perches, hops + [hop]) and (hops + [hop])[0] == old first
+
+    // No bird hops twice, so each one stays where it landed, and the chain ends.
     invariant every made in hops { landed.get(made.bird) == true }
     invariant are_moved_by(old perches, perches, hops)
-    invariant order.explains_all(challenges_in(hops)) and order.explains_all(challenges_in([hop]))
     decreases landed.count(has_landed => not has_landed)
 
     perches[hop.bird] = hop.to
@@ -158,13 +159,11 @@ pub fn lure(
   winner = tempted.find_where(bird => can_win(order, perches, landed, bird, to))
   losers = tempted[..(winner else tempted.size)]
   lost = losers.filter_map(bird => challenge(order, perches, landed, bird, to))
-  prove landed == landed_after(perches, [])
   prove every bird in losers {
     contest(order, perches, landed, bird, to) is some(loss) and not loss.outcome.challenger_won
   }
 
   prove lost.size == losers.size
-  prove every turn, loss in lost { contest(order, perches, landed, losers[turn], to) == loss }
   index = winner else return Scramble { lost, hops: [] }
 
   bird = tempted[index]

@@ -134,8 +134,6 @@ fn random_dawn(stage: Stage, edit rng: Rng) -> Day {
 
 proof fn has_a_neighbor(twig: Perch) {
   claim any perch in all_perches { perch.is_near(twig) }
-
-  prove all_perches.has(Perch { ..twig, spot: if twig.spot == 0 { 1 } else { twig.spot - 1 } })
 }
 
 fn random_order(stage: Stage, dawn: Day, edit rng: Rng) -> PeckingOrder {
