@@ -4,6 +4,7 @@
 - Can a bird be ousted twice in one chain? With allies, "takes the best nearby perch it can win" could go round in a circle. So here a bird that has just landed can't be challenged until the chain is over.
 - What if a displaced bird can win nothing nearby? Here it flies to the closest free perch, and to the best of those if several are as close.
 - Does "the best nut" call for lesser ones? Here each tree has one nut, on a twig that bears only the smallest macaw. A chain leaves it to her by moving the birds that watch it, who then stop to preen.
+- Does the toucan's hint break rule 5? It names no rank and no mates, so here it stays. But it comes from the true order, and a player could infer a little of that from it.
 
 ## Rules that must always hold
 1. A squabble is decided by the birds' ranks and by their mates within reach, and never by luck.
@@ -20,6 +21,8 @@
 - She witnesses a squabble if the perch in dispute is at most one branch up or down and two perches along. She always knows where every bird sits.
 - On each turn without a trick, one pair of alert neighbors bickers, in a fixed sweep from left to right. Bickering moves nobody.
 - She sidles under any birds in her way, to the next free perch. When she's bumped or chased, she goes to the best of the closest free perches.
+- To the other birds, her perch counts as a free one.
+- A turn is quiet if no alert bird is beside the twig as it starts, so a third crack wins even if a watcher stops preening as it ends.
 - A crowded bird always leaves, even if it's preening.
 - A scrap can go on any perch in sight, except her own, the twig and those above her. If nobody can beat the holder, it's wasted.
 - A preening bird doesn't watch the nut, bicker or go for scraps. It still defends its perch and backs up its mate.
