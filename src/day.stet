@@ -81,6 +81,7 @@ pub fn Day.new(tree: Tree, take perches: List<Perch>, you: Perch, tricks: Tricks
 
   require not perches.has(you) and not perches.has(tree.twig) and you != tree.twig
   claim result.cracks == 0 and result.you != result.tree.twig
+  claim every turns in result.preening { turns == 0 }
   claim every bird: Bird {
     if (old perches).get(bird) is some(perch) and perch.is_near(tree.twig) {
       result.is_nut_guarded()
@@ -211,7 +212,7 @@ pub fn Day.possible_scraps(self) -> List<Action> {
 pub fn Day.play(edit self, order: PeckingOrder, action: Action) -> Turn {
   claim fails == ((old self).refusal(action) is not none)
   claim if fails { identical(self, old self) }
-  claim @perches.size == old @perches.size
+  claim @perches.size == old @perches.size and @tree == old @tree
   claim if succeeds { result.seen_from == (old self).viewpoint(action) }
 
   // Birds move only by the turn's hops. It lists each challenge that was made, and no other.

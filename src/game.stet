@@ -1,5 +1,6 @@
 // The player's stay in one tree, over as many days as it takes. The true pecking order is private
 // to this module, so the screen can only learn of it through squabbles.
+import ./chain
 import ./day { Action, Day, Turn }
 import ./flock { Outcome }
 import ./notebook { Notebook }
@@ -44,6 +45,12 @@ pub fn Game.play(edit self, action: Action) -> Turn {
   claim if fails { identical(self, old self) }
   claim if succeeds { (old @day).leads_to(@secret.order, action, result.events) }
   claim if succeeds { result.seen_from == (old @day).viewpoint(action) }
+
+  // No other turn is played, and the flock is left as this one says.
+  claim Day.play.calls.size == 1
+  claim if succeeds {
+    chain.are_moved_by(old @day.perches, @day.perches, result.hops())
+  }
 
   // The notebook gains each result that she could see, gains no other, and loses none.
   claim if succeeds {
