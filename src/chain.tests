@@ -30,6 +30,12 @@ test "a bird that can win nothing nearby flies further, but never to the twig" {
   expect after_displacing(dot, [17, 11, 2, 1], plain_order()) == [17, 11, 2, 18]
 }
 
+// Cal ousts Dot from 22, and Dot ousts Bix from 23 with Ada's help. Bix outranks Cal.
+test "the best perch that a bird can win may be one that has just changed hands" {
+  paired = PeckingOrder { ..plain_order(), pairs: [(ada, dot)] }
+  expect after_displacing(cal, [9, 23, 21, 22], paired) == [9, 22, 21, 23]
+}
+
 test "a bird that has just landed isn't challenged" {
   perches = [1, 7, 6, 17].map(numbered)
   hop = next_hop(sample_tree(), plain_order(), perches, [false, false, false, true], ada)
