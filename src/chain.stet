@@ -15,7 +15,7 @@ pub data Hop {
 pub fn Hop.ousted(self) -> Bird? { @won?.outcome.holder.bird }
 
 fn can_win(order: PeckingOrder, perches: [Perch], landed: [Bool], bird: Bird, at: Perch) -> Bool {
-  claim result == is_winnable(order, perches, landed, bird, at)
+  claim result == is_winnable(order, perches, bird, at)
 
   holder = bird_at(perches, at) else return true
   not landed[holder] and order.squabble(perches, bird, holder).outcome.challenger_won
@@ -25,7 +25,7 @@ fn can_win(order: PeckingOrder, perches: [Perch], landed: [Bool], bird: Bird, at
 fn next_hop(tree: Tree, order: PeckingOrder, perches: [Perch], landed: [Bool], bird: Bird) -> Hop {
   claim result.bird == bird and result.to != tree.twig and makes_room(perches, result)
   claim if result.ousted() is some(holder) { not landed[holder] }
-  claim is_due(tree, order, perches, landed, result)
+  claim is_due(tree, order, perches, result)
   claim order.explains_all(challenges_in([result]))
 
   from = perches[bird]
@@ -33,7 +33,7 @@ fn next_hop(tree: Tree, order: PeckingOrder, perches: [Perch], landed: [Bool], b
   winnable = nearby.filter(perch => can_win(order, perches, landed, bird, perch))
   best = winnable.max_by(perch => tree.comfort(perch))
   to = best else tree.refuge(from, perches)
-  prove is_best_choice(tree, order, perches, landed, bird, to)
+  prove is_best_choice(tree, order, perches, bird, to)
 
   lost = losses_before(tree, order, perches, landed, bird, nearby, to)
   Hop { bird, to, lost, won: challenge(order, perches, landed, bird, to) }
@@ -49,16 +49,16 @@ fn losses_before(
   nearby: [Perch],
   to: Perch,
 ) -> List<Squabble> {
-  proved require is_best_choice(tree, order, perches, landed, bird, to)
+  proved require is_best_choice(tree, order, perches, bird, to)
   proved require nearby
     == all_perches.filter(perch => perches[bird].is_near(perch) and perch != tree.twig)
-  claim lists_its_losses(tree, order, perches, landed, Hop { bird, to, lost: result })
+  claim lists_its_losses(tree, order, perches, Hop { bird, to, lost: result })
 
   from = perches[bird]
   better = nearby.filter(perch => not from.is_near(to) or tree.comfort(perch) > tree.comfort(to))
   tried = better.sorted_by(perch => -tree.comfort(perch))
   prove every perch in tried {
-    is_tried_first(tree, from, to, perch) and not is_winnable(order, perches, landed, bird, perch)
+    is_tried_first(tree, from, to, perch) and not is_winnable(order, perches, bird, perch)
   }
 
   prove every perch in all_perches {
@@ -76,7 +76,7 @@ fn challenge(
   bird: Bird,
   at: Perch,
 ) -> Squabble? {
-  claim result == contest(order, perches, landed, bird, at)
+  claim result == contest(order, perches, bird, at)
 
   holder = try bird_at(perches, at)
   if landed[holder] { none } else { order.squabble(perches, bird, holder) }
@@ -104,7 +104,6 @@ fn follow(
     invariant not perches.has(tree.twig) and hop.to != tree.twig
     invariant landed.get(hop.bird) != true
     invariant perches == perches_after(old perches, hops)
-      and landed == landed_after(old perches, hops)
     invariant are_linked(tree, order, old perches, hops + [hop]) and (hops + [hop])[0] == old first
 
     // No bird hops twice, so each one stays where it landed, and the chain ends.
@@ -160,7 +159,7 @@ pub fn lure(
   losers = tempted[..(winner else tempted.size)]
   lost = losers.filter_map(bird => challenge(order, perches, landed, bird, to))
   prove every bird in losers {
-    contest(order, perches, landed, bird, to) is some(loss) and not loss.outcome.challenger_won
+    contest(order, perches, bird, to) is some(loss) and not loss.outcome.challenger_won
   }
 
   prove lost.size == losers.size
