@@ -1,7 +1,7 @@
 # Notes
 
 ## Open questions
-- Can a bird be ousted twice in one chain? With allies, "takes the best nearby perch it can win" could go round in a circle. So here a bird that has just landed can't be challenged until the chain is over.
+- What if a chain goes round in a circle? With mates, a bird can be ousted more than once. No circle is known, and a search for long chains got no further than 32 hops. Here a bird that's ousted by the 100th hop challenges nobody, and takes the best of the closest free perches.
 - What if a displaced bird can win nothing nearby? Here it flies to the closest free perch, and to the best of those if several are as close.
 - Does "the best nut" call for lesser ones? Here each tree has one nut, on a twig that bears only the smallest macaw. A chain leaves it to her by moving the birds that watch it, who then stop to preen.
 - Does the toucan's hint break rule 5? It names no rank and no mates, so here it stays. But it comes from the true order, and a player could infer a little of that from it.

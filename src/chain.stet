@@ -4,6 +4,10 @@ part chain_spec
 import ./flock { Bird, PeckingOrder, Squabble, bird_at }
 import ./tree { Perch, Tree, all_perches }
 
+// A bird can be ousted more than once, and mates can undo one another's wins. No chain is known to
+// go round in a circle, but one that did would be stopped after this many hops.
+const max_hops = 100
+
 // One link of a chain.
 pub data Hop {
   bird: Bird,
@@ -14,29 +18,28 @@ pub data Hop {
 
 pub fn Hop.ousted(self) -> Bird? { @won?.outcome.holder.bird }
 
-fn can_win(order: PeckingOrder, perches: [Perch], landed: [Bool], bird: Bird, at: Perch) -> Bool {
+fn can_win(order: PeckingOrder, perches: [Perch], bird: Bird, at: Perch) -> Bool {
   claim result == is_winnable(order, perches, bird, at)
 
   holder = bird_at(perches, at) else return true
-  not landed[holder] and order.squabble(perches, bird, holder).outcome.challenger_won
+  order.squabble(perches, bird, holder).outcome.challenger_won
 }
 
-// Decides where a displaced bird goes. `landed` marks the birds that have moved in this chain.
-fn next_hop(tree: Tree, order: PeckingOrder, perches: [Perch], landed: [Bool], bird: Bird) -> Hop {
+// Decides where a displaced bird goes.
+fn next_hop(tree: Tree, order: PeckingOrder, perches: [Perch], bird: Bird) -> Hop {
   claim result.bird == bird and result.to != tree.twig and makes_room(perches, result)
-  claim if result.ousted() is some(holder) { not landed[holder] }
   claim is_due(tree, order, perches, result)
   claim order.explains_all(challenges_in([result]))
 
   from = perches[bird]
   nearby = all_perches.filter(perch => from.is_near(perch) and perch != tree.twig)
-  winnable = nearby.filter(perch => can_win(order, perches, landed, bird, perch))
+  winnable = nearby.filter(perch => can_win(order, perches, bird, perch))
   best = winnable.max_by(perch => tree.comfort(perch))
   to = best else tree.refuge(from, perches)
   prove is_best_choice(tree, order, perches, bird, to)
 
-  lost = losses_before(tree, order, perches, landed, bird, nearby, to)
-  Hop { bird, to, lost, won: challenge(order, perches, landed, bird, to) }
+  lost = losses_before(tree, order, perches, bird, nearby, to)
+  Hop { bird, to, lost, won: challenge(order, perches, bird, to) }
 }
 
 // Returns the challenges that a bird makes, best perch first, before it settles for `to`.
@@ -44,7 +47,6 @@ fn losses_before(
   tree: Tree,
   order: PeckingOrder,
   perches: [Perch],
-  landed: [Bool],
   bird: Bird,
   nearby: [Perch],
   to: Perch,
@@ -65,21 +67,22 @@ fn losses_before(
     if is_tried_first(tree, from, to, perch) { tried.has(perch) }
   }
 
-  tried.filter_map(perch => challenge(order, perches, landed, bird, perch))
+  tried.filter_map(perch => challenge(order, perches, bird, perch))
 }
 
-// Returns none if the perch is free, or if its holder has just landed and can't be challenged.
-fn challenge(
-  order: PeckingOrder,
-  perches: [Perch],
-  landed: [Bool],
-  bird: Bird,
-  at: Perch,
-) -> Squabble? {
+// Returns none if the perch is free.
+fn challenge(order: PeckingOrder, perches: [Perch], bird: Bird, at: Perch) -> Squabble? {
   claim result == contest(order, perches, bird, at)
 
   holder = try bird_at(perches, at)
-  if landed[holder] { none } else { order.squabble(perches, bird, holder) }
+  order.squabble(perches, bird, holder)
+}
+
+// Ends a chain, by sending its ousted bird to a free perch.
+fn give_up(tree: Tree, perches: [Perch], bird: Bird) -> Hop {
+  claim gives_up(tree, perches, result)
+
+  Hop { bird, to: tree.refuge(perches[bird], perches) }
 }
 
 // Makes the first hop, and all those that follow from it.
@@ -98,24 +101,23 @@ fn follow(
   claim order.explains_all(challenges_in(result))
   claim terminates
 
-  var hops = List<Hop>(), hop = first, landed = List.filled(perches.size, false)
+  var hops = List<Hop>(), hop = first
   loop {
     invariant are_apart_but(perches, hop.bird) and makes_room(perches, hop)
     invariant not perches.has(tree.twig) and hop.to != tree.twig
-    invariant landed.get(hop.bird) != true
-    invariant perches == perches_after(old perches, hops)
-    invariant are_linked(tree, order, old perches, hops + [hop]) and (hops + [hop])[0] == old first
-
-    // No bird hops twice, so each one stays where it landed, and the chain ends.
-    invariant every made in hops { landed.get(made.bird) == true }
     invariant are_moved_by(old perches, perches, hops)
-    decreases landed.count(has_landed => not has_landed)
+    invariant are_linked(tree, order, old perches, hops + [hop]) and (hops + [hop])[0] == old first
+    invariant hops.size < max_hops or (hops.size == max_hops and hop.won is none)
+    decreases max_hops - hops.size
 
     perches[hop.bird] = hop.to
-    landed[hop.bird] = true
     hops.push(hop)
     ousted = hop.ousted() else return hops
-    hop = next_hop(tree, order, perches, landed, ousted)
+    hop = if hops.size < max_hops {
+      next_hop(tree, order, perches, ousted)
+    } else {
+      give_up(tree, perches, ousted)
+    }
   }
 }
 
@@ -132,7 +134,7 @@ pub fn displace(
   claim are_moved_by(old perches, perches, result)
   claim order.explains_all(challenges_in(result))
 
-  first = next_hop(tree, order, perches, List.filled(perches.size, false), bird)
+  first = next_hop(tree, order, perches, bird)
   follow(tree, order, edit perches, first)
 }
 
@@ -154,10 +156,9 @@ pub fn lure(
   claim are_moved_by(old perches, perches, result.hops)
   claim order.explains_all(result.lost) and order.explains_all(challenges_in(result.hops))
 
-  landed = List.filled(perches.size, false)
-  winner = tempted.find_where(bird => can_win(order, perches, landed, bird, to))
+  winner = tempted.find_where(bird => can_win(order, perches, bird, to))
   losers = tempted[..(winner else tempted.size)]
-  lost = losers.filter_map(bird => challenge(order, perches, landed, bird, to))
+  lost = losers.filter_map(bird => challenge(order, perches, bird, to))
   prove every bird in losers {
     contest(order, perches, bird, to) is some(loss) and not loss.outcome.challenger_won
   }
@@ -166,6 +167,6 @@ pub fn lure(
   index = winner else return Scramble { lost, hops: [] }
 
   bird = tempted[index]
-  first = Hop { bird, to, won: challenge(order, perches, landed, bird, to) }
+  first = Hop { bird, to, won: challenge(order, perches, bird, to) }
   Scramble { lost, hops: follow(tree, order, edit perches, first) }
 }

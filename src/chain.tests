@@ -36,10 +36,9 @@ test "the best perch that a bird can win may be one that has just changed hands"
   expect after_displacing(cal, [9, 23, 21, 22], paired) == [9, 22, 21, 23]
 }
 
-test "a bird that has just landed isn't challenged" {
-  perches = [1, 7, 6, 17].map(numbered)
-  hop = next_hop(sample_tree(), plain_order(), perches, [false, false, false, true], ada)
-  expect hop == Hop { bird: ada, to: numbered(11) }
+test "a bird that gives up takes a free perch, though it could win a better one" {
+  expect give_up(sample_tree(), [1, 1, 6, 17].map(numbered), ada)
+    == Hop { bird: ada, to: numbered(11) }
 }
 
 test "the hops of any chain tell what happened" (seed: u32, bird: Bird) {
@@ -49,7 +48,7 @@ test "the hops of any chain tell what happened" (seed: u32, bird: Bird) {
   start = rng.sample(all_perches.filter(perch => sample_tree().comfort(perch) > 8), 10)
   var perches = copy start, replayed = copy start
   for hop in displace(sample_tree(), order, edit perches, bird) {
-    expect replayed[hop.bird] == start[hop.bird] and hop.to != start[hop.bird]
+    expect hop.to != replayed[hop.bird]
     expect hop.lost.all(squabble => squabble.outcome.loser().bird == hop.bird)
     tried = hop.lost.map(squabble => sample_tree().comfort(squabble.perch))
     expect tried.reversed().is_sorted() and Set.of(tried).size == tried.size

@@ -162,9 +162,9 @@ pub spec fn is_scramble(
     and is_chain(tree, order, start, hops)
 }
 
-// Each bird that hops ends on the perch that its hop names, and every other bird stays put.
+// Each bird that hops ends on the perch that its last hop names, and every other bird stays put.
 pub spec fn are_moved_by(start: [Perch], end: [Perch], hops: [Hop]) -> Bool {
-  (every hop in hops { end.get(hop.bird) == hop.to }) and every bird, perch in start {
+  end == perches_after(start, hops) and every bird, perch in start {
     end.get(bird) == perch or any hop in hops { hop.bird == bird }
   }
 }

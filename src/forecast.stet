@@ -15,7 +15,7 @@ pub data Forecast {
 pub fn Forecast.new(today: Day, notes: Notebook, trick: Action) -> Forecast {
   var imagined = copy today
   turn = imagined.play(notes.guess(), trick) catch _ { panic("only a possible trick is aimed") }
-  outcomes = turn.squabbles().map(squabble => squabble.outcome)
+  outcomes = Set.of(turn.squabbles().map(squabble => squabble.outcome)).keys()
   Forecast {
     trick,
     hops: turn.hops(),

@@ -29,9 +29,8 @@ pub fn show(width: Size) {
     )
     topic(
       "Chains",
-      "A displaced bird takes the highest-numbered nearby perch that it can win, though not "
-        + "from a bird that has just landed. Each bird that moves preens for {preening_turns} "
-        + "turns (z{preening_turns}). That's your chance!",
+      "A displaced bird takes the highest-numbered nearby perch that it can win. Each bird that "
+        + "moves preens for {preening_turns} turns (z{preening_turns}). That's your chance!",
     )
     topic(
       "Notes",

@@ -3,7 +3,7 @@ import random
 
 type Player { app: App, session: ui.Session }
 
-// In tree 3 of this forest, Cal and Dot are mates, and she wins by crowding Dot.
+// In tree 3 of this forest, Dot and Flo are mates, and she wins by crowding Flo.
 fn Player.new(tree_number: puzzle.TreeNumber = 3) -> Player {
   var player = Player { app: App.new(Game.new(1, tree_number)), session: ui.Session.new((80, 24)) }
   _ = player.press(" ")  // This closes the rules.
@@ -21,14 +21,14 @@ test "the first screen shows the tree, the watchers and the keys" {
   var player = Player.new()
   screen = player.press("")
   expect screen.contains("Tree 3: Almendro, day 1") and screen.contains("(@@)")
-  expect screen.contains("Watching the nut: Ada, Bix, Cal and Hob.") and screen.contains("q quit")
+  expect screen.contains("Watching the nut: Bix, Cal, Dot and Flo.") and screen.contains("q quit")
 }
 
 test "an arrow or its letter sidles, and takes a turn" {
   var player = Player.new()
   screen = player.press(each("l", "\x1b[C"))
-  expect player.app.game.day.you.spot == 1 and screen.contains("59 turns to dusk")
-  expect player.press("j.").contains("Squabble! Cal+Dot held off Flo.")
+  expect player.app.game.day.you.spot == 2 and screen.contains("59 turns to dusk")
+  expect player.press("hk").contains("Squabble! Ada beat Cal.")
 }
 
 test "a refusal is explained until the next key" {
@@ -41,7 +41,7 @@ test "after dusk she roosts, and tries again" {
   var player = Player.new()
   expect player.press(" ".repeat(61)).contains("Dusk.")
   expect player.press("r").contains("day 2")
-  expect player.press("rr").contains("he would crowd Dot first")
+  expect player.press("rr").contains("he would crowd Flo first")
 }
 
 test "a small window asks for more room" {
@@ -50,7 +50,7 @@ test "a small window asks for more room" {
   expect player.press("").contains("The tree needs 80 columns")
 }
 
-const winning_keys = "ljch\r keee"
+const winning_keys = "kcl\r jlkeee"
 
 test "a chain leaves her the nut, and she flies on to a new flock" {
   var player = Player.new()
@@ -61,10 +61,10 @@ test "a chain leaves her the nut, and she flies on to a new flock" {
 
 test "aiming goes round the choices, and costs nothing if she thinks again" {
   var player = Player.new()
-  screen = player.press("ljc")
-  expect screen.contains("You could crowd Gus.") and screen.contains(">>> 16")
-  expect player.press("l").contains("You could crowd Eko.")
-  expect player.press("hh").contains("You could crowd Dot.")
+  screen = player.press("k.c")
+  expect screen.contains("You could crowd Ada.") and screen.contains(">>> 3 ")
+  expect player.press("l").contains("You could crowd Flo.")
+  expect player.press("hh").contains("You could crowd Cal.")
   expect player.press("\x1b").contains("Crowds 1   Scraps 0   58 turns")
 }
 
@@ -86,8 +86,8 @@ test "the notebook starts empty, and lists a result and its mates once she has s
   blank = player.press("n")
   expect blank.contains("Nothing yet") and not blank.contains("♥")
 
-  screen = player.press("nlj.n")
-  expect screen.contains("Cal+Dot held off Flo") and screen.contains("Cal ♥ Dot")
+  screen = player.press("nk.n")
+  expect screen.contains("Flo+Dot held off Ada") and screen.contains("Flo ♥ Dot")
 }
 
 test "a notebook that's longer than its page shows every result, and no other" {
@@ -128,23 +128,23 @@ test "results that her order can't explain are flagged" {
 
 test "the forecast follows her guess, and not the truth" {
   var player = Player.new()
-  screen = player.press("ljch")
-  expect screen.contains("Dot→21") and screen.contains("↓Dot")
-  expect screen.contains("You haven't seen Dot v Bix, Dot v Hob")
+  screen = player.press("kcl")
+  expect screen.contains("Flo→6.") and screen.contains("↓Flo")
+  expect screen.contains("You haven't seen Flo v Cal and Flo v Dot.")
 
-  // She moves Dot to the bottom of her ladder.
-  expect player.press("\x1bnjjj jjjjnch").contains("Dot→9.")
+  // She moves Flo to the top of her ladder.
+  expect player.press("\x1bnjjjjj kkkkkncl").contains("Flo→23, Cal→21 and Dot→19.")
 }
 
 test "a chain is shown a hop at a time, and ends by itself" {
   var player = Player.new()
-  first = player.press("ljch\r")
-  expect first.contains("You lean on Dot")
+  first = player.press("kcl\r")
+  expect first.contains("You lean on Flo")
     and first.contains(`\(o)/`)
     and not first.contains("ousts")
 
   player.session.advance(replay.beat)
-  expect player.press("").contains("Dot ousts Bix from 23")
+  expect player.press("").contains("Flo ousts Cal from 23")
 
   for _ in 0..12 {
     player.session.advance(replay.beat)

@@ -28,7 +28,7 @@ fn main() {
   terminal = Exec.stream(child, :input) else panic("it has no terminal")
   var screen = tui.Pane.new(80, 24, 0)
   wait_for(terminal, edit screen, "Almendro")
-  terminal.add(" ljch\r keee".bytes)
+  terminal.add(" kcl\r jlkeee".bytes)
   wait_for(terminal, edit screen, "The best nut is yours")
   terminal.add("q".bytes)
 
