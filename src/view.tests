@@ -50,6 +50,16 @@ test "a small window asks for more room" {
   expect player.press("").contains("The tree needs 80 columns")
 }
 
+test "keys that are typed into a small window don't spend her turns or her trick" {
+  var player = Player.new()
+  player.session.resize((70, 20))
+  _ = player.press("")
+  _ = player.press("k.c\r")
+  player.session.resize((80, 24))
+  expect player.press("").contains("Crowds 1   Scraps 0   60 turns")
+  expect player.app.game.notebook.results.is_empty()
+}
+
 const winning_keys = "kcl\r jlkeee"
 
 test "a chain leaves her the nut, and she flies on to a new flock" {
