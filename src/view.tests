@@ -60,6 +60,24 @@ test "keys that are typed into a small window don't spend her turns or her trick
   expect player.app.game.notebook.results.is_empty()
 }
 
+test "in every mode, the game stands still while it's hidden, and she can still quit" {
+  set_time_limit(120s)
+  var player = Player.new(2)
+  _ = player.press(each("", "?", "d", "d\r", "n", "n "))
+  player.session.resize(each((79, 24), (80, 23)))
+
+  before = copy player.app
+  printable = List.filled_by(95, index => "{Char(u8(32 + index))}").filter(key => key != "q")
+  for key in printable + ["\r", "\t", "\x1b", "\x1b[A", "\x1b[B", "\x1b[C", "\x1b[D"] {
+    player.session.advance(replay.beat)
+    expect player.press(key).contains("Enlarge the window")
+    expect player.app == before and not player.session.has_quit()
+  }
+
+  _ = player.press("q")
+  expect player.session.has_quit()
+}
+
 const winning_keys = "kcl\r jlkeee"
 
 test "a chain leaves her the nut, and she flies on to a new flock" {
