@@ -18,20 +18,26 @@ const min_columns = 80
 const min_rows = 24
 
 pub fn show(edit app: App) {
+  ui.with_size((columns, rows) => {
+    if columns < min_columns or rows < min_rows { ask_for_room() } else { show_game(edit app) }
+  })
+}
+
+fn ask_for_room() {
+  ui.text(
+    "The tree needs {min_columns} columns and {min_rows} rows. Enlarge the window, or press q to quit."
+  )
+
+  if ui.is_pressed(:char('q')) { ui.quit() }
+}
+
+fn show_game(edit app: App) {
   ui.intercept_keys(event => keys.handle(edit app, event))
   if app.mode is :replaying(_) and ui.every("replay", replay.beat) { app.advance_replay() }
 
-  ui.with_size((columns, rows) => {
-    if columns < min_columns or rows < min_rows {
-      ui.text(
-        "The tree needs {min_columns} columns and {min_rows} rows. Enlarge the window, or press q to quit."
-      )
-    } else {
-      show_header(app.game)
-      show_body(app)
-      show_footer(app)
-    }
-  })
+  show_header(app.game)
+  show_body(app)
+  show_footer(app)
 }
 
 fn show_header(game: Game) {

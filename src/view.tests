@@ -65,6 +65,7 @@ test "in every mode, the game stands still while it's hidden, and she can still 
   var player = Player.new(2)
   _ = player.press(each("", "?", "d", "d\r", "n", "n "))
   player.session.resize(each((79, 24), (80, 23)))
+  expect player.press("").contains("Enlarge the window")
 
   before = copy player.app
   printable = List.filled_by(95, index => "{Char(u8(32 + index))}").filter(key => key != "q")
