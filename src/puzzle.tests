@@ -66,3 +66,11 @@ test "the ladder that she starts with doesn't foretell the win, even once she kn
   guess = PeckingOrder { ..made.order, ladder: made.dawn.birds() }
   expect not solver.is_winning(made.dawn, guess, made.solution)
 }
+
+test "a blank notebook doesn't foretell a longer way to win either" {
+  (seed, number) = each((113, 1), (50, 2), (268, 3))
+  made = generate(u32(seed), number)
+  for win in solver.wins(made.dawn, Notebook.new(made.dawn.birds()).guess()) {
+    expect not solver.is_winning(made.dawn, made.order, win.actions)
+  }
+}
