@@ -35,6 +35,15 @@ pub fn generate(seed: u32, number: TreeNumber) -> Puzzle {
     if solver.is_winning(result.dawn, result.order, plan) { solver.has_trick(plan) }
   }
 
+  // The ladder that she starts with foretells none of the wins that the solver can find.
+  claim every win in solver.wins(result.dawn, result.order) {
+    not solver.clears_the_nut(
+      result.dawn,
+      PeckingOrder { ladder: result.dawn.birds() },
+      win.actions,
+    )
+  }
+
   stage = stage_of(number)
   var rng = random.stream(seed, number)
   loop {
@@ -47,6 +56,12 @@ pub fn generate(seed: u32, number: TreeNumber) -> Puzzle {
 
 // Returns none if the day is too hard, too easy, or can be planned without watching the flock.
 fn good_solution(stage: Stage, dawn: Day, order: PeckingOrder) -> List<Action>? {
+  claim if result is not none {
+    every win in solver.wins(dawn, order) {
+      not solver.clears_the_nut(dawn, PeckingOrder { ladder: dawn.birds() }, win.actions)
+    }
+  }
+
   wins = solver.wins(dawn, order)
   if wins.any(win => win.longest_chain < stage.chain or win.day.tricks != Tricks {}) { return none }
 

@@ -77,3 +77,14 @@ pub fn is_winning(dawn: Day, order: PeckingOrder, plan: [Action]) -> Bool {
 
   today.is_won()
 }
+
+// At some point in the plan, nobody is left watching the nut.
+pub fn clears_the_nut(dawn: Day, order: PeckingOrder, plan: [Action]) -> Bool {
+  var today = copy dawn
+  for action in plan {
+    _ = today.play(order, action) catch _ { return false }
+    if today.watchers().is_empty() { return true }
+  }
+
+  false
+}

@@ -1,4 +1,4 @@
-import ./fixtures { ada, numbered, plain_order, sample_day, sample_tree }
+import ./fixtures { ada, bix, cal, dot, numbered, plain_order, sample_day, sample_tree }
 
 test "an unwatched nut takes no trick" {
   lines = wins(sample_day([1, 7, 4, 3], you: 16), plain_order())
@@ -17,4 +17,10 @@ test "a watched nut can't be won with no tricks" {
   expect wins(dawn, plain_order()).is_empty()
   expect not is_winning(dawn, plain_order(), [:sidle(:right), :crack, :crack, :crack])
   expect not is_winning(dawn, plain_order(), [:wait])
+}
+
+test "a plan can clear the nut without winning it" {
+  dawn = sample_day([8, 19, 20, 22], you: 14)
+  expect clears_the_nut(dawn, plain_order(), [:wait, :crowd(ada), :crack])
+  expect not clears_the_nut(dawn, PeckingOrder { ladder: [dot, ada, bix, cal] }, [:crowd(ada)])
 }
