@@ -29,3 +29,4 @@
 - A day has 60 turns. Aiming, the notebook and refused actions take none.
 - From the fourth day in a tree, a toucan names the first trick of a solution.
 - A tree's solution uses all of the day's tricks, and never hangs on mates that she couldn't see back each other up as the flock bickers.
+- The ladder that she starts with never foretells a solution, and in a tree with mates, nor do the true ranks without them.

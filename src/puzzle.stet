@@ -68,8 +68,11 @@ fn good_solution(stage: Stage, dawn: Day, order: PeckingOrder) -> List<Action>? 
   openings = Set.of(wins.filter_map(win => first_trick(win.actions)))
   if openings.size > max_winning_openings { return none }
 
+  for guess in lazy_guesses(dawn, order) {
+    if wins.any(win => solver.clears_the_nut(dawn, guess, win.actions)) { return none }
+  }
+
   plan = (try wins.min_by(win => win.actions.size)).actions
-  if lazy_guesses(dawn, order).any(guess => solver.is_winning(dawn, guess, plan)) { return none }
   if not solver.is_winning(dawn, learnable_order(dawn, order), plan) { return none }
   if can_get_stranded(dawn, order) { none } else { plan }
 }

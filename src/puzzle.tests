@@ -1,3 +1,4 @@
+import ./forecast { Forecast }
 import ./tree { Direction }
 
 test "a tree starts with its nut watched, and its solution wins with time left to watch" {
@@ -70,7 +71,20 @@ test "the ladder that she starts with doesn't foretell the win, even once she kn
 test "a blank notebook doesn't foretell a longer way to win either" {
   (seed, number) = each((113, 1), (50, 2), (268, 3))
   made = generate(u32(seed), number)
-  for win in solver.wins(made.dawn, Notebook.new(made.dawn.birds()).guess()) {
-    expect not solver.is_winning(made.dawn, made.order, win.actions)
+  foretold = solver.wins(made.dawn, Notebook.new(made.dawn.birds()).guess())
+  expect not foretold.any(win => solver.is_winning(made.dawn, made.order, win.actions))
+}
+
+test "a blank notebook's forecast doesn't pick out the winning trick by luck" {
+  made = generate(175, 2)
+  for win in solver.wins(made.dawn, made.order) {
+    var today = copy made.dawn
+    for action in win.actions {
+      if action.is_trick() {
+        expect not Forecast.new(today, Notebook.new(today.birds()), action).watchers.is_empty()
+      }
+
+      _ = today.play(made.order, action)
+    }
   }
 }
