@@ -2,6 +2,7 @@
 import sockets { FakeSignals }
 import system { FakeEnv, FakeLog, FakeStdin, FakeStdout }
 import unix { FakeTerminal }
+import ./puzzle
 
 with Env = FakeEnv.new(),
   Log = FakeLog.new(),
@@ -35,4 +36,15 @@ test "the terminal is put back after SIGTERM" {
 test "it says so if there's no terminal" {
   Terminal.attached = false
   expect main() == 1 and Log.lines.any(line => line.contains("can't use the terminal"))
+}
+
+test "she can come back to the tree that follows the highest that she can start in" {
+  set_time_limit(120s)
+  number = 4_294_967_295
+  var app = App.new(Game.new(1, number))
+  for action in puzzle.generate(1, number).solution { app.play(action) }
+  app.move_on()
+
+  next = app.game.tree_number
+  expect next != number and cli.parse<Options>("macaw", ["--tree", "{next}"]).tree == next
 }
