@@ -8,15 +8,14 @@ import terminal
 import extra/term_ui as ui
 import ./app { App }
 import ./game { Game }
+import ./puzzle { TreeNumber }
 import ./view
 
 // Work out a flock's pecking order, and trick your way to the best nut.
 data Options is cli.Cli {
-  seed: u32?,           // which forest to play, instead of a random one
-  tree: FirstTree = 1,  // which of its trees to start in
+  seed: u32?,            // which forest to play, instead of a random one
+  tree: TreeNumber = 1,  // which of its trees to start in
 }
-
-type FirstTree = u32 where it >= 1, "must be at least 1"
 
 // Random seeds are kept short enough to type again.
 const random_seeds = 1_000_000

@@ -2,7 +2,6 @@
 import sockets { FakeSignals }
 import system { FakeEnv, FakeLog, FakeStdin, FakeStdout }
 import unix { FakeTerminal }
-import ./puzzle
 
 with Env = FakeEnv.new(),
   Log = FakeLog.new(),

@@ -16,7 +16,9 @@ pub table Stage | title: Str | birds: Size | watchers: Size | pairs: Size | crow
   brazil_nut | "Brazil nut" | 10 | 7 | 3 | 1 | 1 | 5
 }
 
-pub type TreeNumber = Int where it >= 1
+const last_tree = 4_294_967_295
+
+pub type TreeNumber = Int where 1 <= it <= last_tree
 
 // The forest has no end, and the trees after the last stage are all of its kind.
 pub fn stage_of(number: TreeNumber) -> Stage { Stage.all[min(number, Stage.all.size) - 1] }
