@@ -30,3 +30,4 @@
 - From the fourth day in a tree, a toucan names the first trick of a solution.
 - A tree's solution uses all of the day's tricks, and never hangs on mates that she couldn't see back each other up as the flock bickers.
 - The ladder that she starts with never foretells a solution, and in a tree with mates, nor do the true ranks without them.
+- After tree 4,294,967,295 comes tree 1.

@@ -94,7 +94,7 @@ pub fn App.move_pencil(edit self, pencil: Pencil, step: Int) {
 // Goes on to the next tree if she has cracked the nut, or else to another day in this one.
 pub fn App.move_on(edit self) {
   if @game.day.is_won() {
-    @game = Game.new(@game.seed, @game.tree_number + 1)
+    @game = Game.new(@game.seed, puzzle.tree_after(@game.tree_number))
   } else {
     @game.start_next_day()
   }

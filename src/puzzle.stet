@@ -20,7 +20,10 @@ const last_tree = 4_294_967_295
 
 pub type TreeNumber = Int where 1 <= it <= last_tree
 
-// The forest has no end, and the trees after the last stage are all of its kind.
+// The forest has no end, since its last tree leads back to the first.
+pub fn tree_after(number: TreeNumber) -> TreeNumber { number % last_tree + 1 }
+
+// The trees after the last stage are all of its kind.
 pub fn stage_of(number: TreeNumber) -> Stage { Stage.all[min(number, Stage.all.size) - 1] }
 
 // With more first tricks than this that lead to a win, guessing would do as well as watching.
