@@ -130,10 +130,29 @@ pub fn Day.watchers(self) -> List<Bird> {
 
 // She ducks under any birds in her way, as far as the next free perch.
 pub fn Day.sidle_target(self, direction: Direction) -> Perch? {
-  claim if result is some(perch) { not @perches.has(perch) }
+  claim if result is some(perch) {
+    not @perches.has(perch) and steps_along(@you, direction, perch) > 0
+  }
+
+  // She passes no free perch, and is only stuck if there's none that way.
+  claim every perch: Perch {
+    if steps_along(@you, direction, perch) > 0 and not @perches.has(perch) {
+      result is some(to) and steps_along(@you, direction, to) <= steps_along(@you, direction, perch)
+    }
+  }
 
   var perch = try @you.next(direction)
-  while @perches.has(perch) { perch = try perch.next(direction) }
+  while @perches.has(perch) {
+    invariant steps_along(@you, direction, perch) > 0
+    invariant every passed: Perch {
+      if 0 < steps_along(@you, direction, passed) < steps_along(@you, direction, perch) {
+        @perches.has(passed)
+      }
+    }
+
+    perch = try perch.next(direction)
+  }
+
   perch
 }
 
@@ -185,6 +204,8 @@ fn Day.tempted_by(self, scrap: Perch) -> List<Bird> {
 }
 
 pub fn Day.refusal(self, action: Action) -> Refusal? {
+  claim (result is none) == @allows(action)
+
   if @is_over() { return :day_over }
 
   match action {
@@ -214,6 +235,13 @@ pub fn Day.play(edit self, order: PeckingOrder, action: Action) -> Turn {
   claim if fails { identical(self, old self) }
   claim @perches.size == old @perches.size and @tree == old @tree
   claim if succeeds { result.seen_from == (old self).viewpoint(action) }
+
+  // Each action takes one turn, and a trick uses up one of its own kind.
+  claim if succeeds {
+    @turn == old @turn + 1
+      and @tricks.crowds == old @tricks.crowds - (if action is :crowd(_) { 1 } else { 0 })
+      and @tricks.scraps == old @tricks.scraps - (if action is :drop_scrap(_) { 1 } else { 0 })
+  }
 
   // Birds move only by the turn's hops. It lists each challenge that was made, and no other.
   claim if succeeds {

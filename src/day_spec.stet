@@ -18,6 +18,35 @@ pub spec fn Day.is_nut_guarded(self) -> Bool {
   @cracks == 0 and @you != @tree.twig and @is_nut_watched()
 }
 
+// How far `to` lies in this direction. That's 0 or less if it lies another way.
+spec fn steps_along(from: Perch, direction: Direction, to: Perch) -> Int {
+  match direction {
+    :up if to.spot == from.spot => from.branch - to.branch
+    :down if to.spot == from.spot => to.branch - from.branch
+    :left if to.branch == from.branch => from.spot - to.spot
+    :right if to.branch == from.branch => to.spot - from.spot
+    else => 0
+  }
+}
+
+// What she may do, until dusk falls or the nut is open.
+spec fn Day.allows(self, action: Action) -> Bool {
+  @turn < 60 and @cracks < 3 and match action {
+    :wait => true
+    :sidle(direction) => any perch: Perch {
+      steps_along(@you, direction, perch) > 0 and not @perches.has(perch)
+    }
+    :crack => @you == @tree.twig
+    :crowd(bird) => @tricks.crowds > 0 and @perches.get(bird) is some(perch) and perch.is_near(@you)
+    :drop_scrap(perch) => @tricks.scraps > 0
+      and 0 <= perch.branch - @you.branch <= 1
+      and -2 <= perch.spot - @you.spot <= 2
+      and perch != @you
+      and perch != @tree.twig
+      and any bird: Bird { @is_alert_near(bird, perch) }
+  }
+}
+
 spec fn hops_in(events: [Event]) -> [Hop] {
   events.filter_map(event => if event is :hopped(hop) { some(hop) } else { none })
 }

@@ -32,6 +32,12 @@ pub fn Perch.next(self, direction: Direction) -> Perch? {
 
 // A diagonal step counts as one.
 pub fn Perch.distance(self, other: Perch) -> Int {
+  // The claims about the closest free perch rest on this one.
+  claim every steps: Int {
+    (result <= steps)
+      == (-steps <= @branch - other.branch <= steps and -steps <= @spot - other.spot <= steps)
+  }
+
   max((@branch - other.branch).abs(), (@spot - other.spot).abs())
 }
 
