@@ -26,6 +26,13 @@ pub type App {
   pub readonly log: List<Phrase> = [],  // what has happened today
   pub notice: Text = "",                // why the last key did nothing
 }
+  // Until she wins, she stays in her tree and keeps her notes.
+  claim every method {
+    if not (old @game).day.is_won() {
+      @game.tree_number == old @game.tree_number
+        and every outcome in old @game.notebook.results { @game.notebook.results.has(outcome) }
+    }
+  }
 
 pub fn App.new(take game: Game) -> App {
   var app = App { game }

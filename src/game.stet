@@ -34,6 +34,7 @@ pub fn Game.new(seed: u32, tree_number: TreeNumber) -> Game {
 
   // Her first ladder is in the order of the names, whatever the ranks are.
   claim every rung, bird in result.notebook.ladder { bird == rung }
+  claim result.notebook.ladder.size == result.day.perches.size
 
   secret = puzzle.generate(seed, tree_number)
   Game { secret, seed, tree_number, day: secret.dawn, notebook: Notebook.new(secret.dawn.birds()) }

@@ -8,7 +8,7 @@ pub type Notebook {
 }
 
 pub fn Notebook.new(take birds: List<Bird>) -> Notebook {
-  claim result.results.is_empty()
+  claim result.results.is_empty() and result.ladder == old birds
 
   Notebook { ladder: birds }
 }
@@ -29,6 +29,9 @@ pub fn Notebook.record(edit self, turn: Turn) {
 
 pub fn Notebook.swap_rungs(edit self, first: Size, second: Size) {
   claim @results == old @results
+  claim @ladder == (old @ladder)
+    .with_item_at(first, old @ladder[second])
+    .with_item_at(second, old @ladder[first])
 
   @ladder.swap(first, second)
 }
