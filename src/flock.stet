@@ -38,6 +38,19 @@ pub fn PeckingOrder.mate(self, bird: Bird) -> Bird? {
   if first == bird { second } else { first }
 }
 
+// The ladder has each of the flock's birds once, and no bird is in two pairs or is its own mate.
+pub spec fn PeckingOrder.is_for_flock_of(self, count: Int) -> Bool {
+  has_one_rank_each = @ladder.size == count and every rung, bird in @ladder {
+    bird < count and every above in 0..rung { @ladder[above] != bird }
+  }
+
+  has_one_rank_each and every a, one in @pairs {
+    every b, other in @pairs {
+      one.0 != other.1 and (a == b or (one.0 != other.0 and one.1 != other.1))
+    }
+  }
+}
+
 // One side of a squabble: a bird, and its mate if that backed it up.
 pub data Side { bird: Bird, ally: Bird? = none }
 

@@ -34,6 +34,7 @@ pub data Puzzle { dawn: Day, order: PeckingOrder, solution: List<Action> }
 pub fn generate(seed: u32, number: TreeNumber) -> Puzzle {
   claim solver.is_winning(result.dawn, result.order, result.solution)
   claim result.dawn.is_nut_guarded()
+  claim result.order.is_for_flock_of(result.dawn.perches.size)
 
   // No plan wins without a trick, however long it is.
   claim every plan: List<Action> {
@@ -132,7 +133,7 @@ fn random_tree(edit rng: Rng) -> Tree {
 }
 
 fn random_dawn(stage: Stage, edit rng: Rng) -> Day {
-  claim result.is_nut_guarded()
+  claim result.is_nut_guarded() and result.perches.size == stage.birds
 
   home = random_tree(edit rng)
   var perches = rng.sample(all_perches.filter(perch => perch.is_near(home.twig)), stage.watchers)
@@ -160,9 +161,17 @@ proof fn has_a_neighbor(twig: Perch) {
 }
 
 fn random_order(stage: Stage, dawn: Day, edit rng: Rng) -> PeckingOrder {
+  proved require dawn.perches.size == stage.birds
+  claim result.is_for_flock_of(dawn.perches.size)
+
   mated = rng.sample(dawn.birds(), 2 * stage.pairs)
+  prove mated.size == 2 * stage.pairs
+  prove every a in 0..mated.size {
+    every b in 0..a { mated[a] != mated[b] }
+  }
+
   PeckingOrder {
     ladder: rng.sample(dawn.birds(), stage.birds),
-    pairs: mated.chunks(2).map(pair => (pair[0], pair[1])),
+    pairs: List.filled_by(stage.pairs, pair => (mated[2 * pair], mated[2 * pair + 1])),
   }
 }
