@@ -106,6 +106,8 @@ fn follow(
     invariant are_apart_but(perches, hop.bird) and makes_room(perches, hop)
     invariant not perches.has(tree.twig) and hop.to != tree.twig
     invariant are_moved_by(old perches, perches, hops)
+
+    // The hops so far, with the next one, follow the rules. Each brings the limit closer.
     invariant are_linked(tree, order, old perches, hops + [hop]) and (hops + [hop])[0] == old first
     invariant hops.size < max_hops or (hops.size == max_hops and hop.won is none)
     decreases max_hops - hops.size

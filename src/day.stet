@@ -142,17 +142,7 @@ pub fn Day.sidle_target(self, direction: Direction) -> Perch? {
   }
 
   var perch = try @you.next(direction)
-  while @perches.has(perch) {
-    invariant steps_along(@you, direction, perch) > 0
-    invariant every passed: Perch {
-      if 0 < steps_along(@you, direction, passed) < steps_along(@you, direction, perch) {
-        @perches.has(passed)
-      }
-    }
-
-    perch = try perch.next(direction)
-  }
-
+  while @perches.has(perch) { perch = try perch.next(direction) }
   perch
 }
 

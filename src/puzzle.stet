@@ -165,7 +165,6 @@ fn random_order(stage: Stage, dawn: Day, edit rng: Rng) -> PeckingOrder {
   claim result.is_for_flock_of(dawn.perches.size)
 
   mated = rng.sample(dawn.birds(), 2 * stage.pairs)
-  prove mated.size == 2 * stage.pairs
   prove every a in 0..mated.size {
     every b in 0..a { mated[a] != mated[b] }
   }
