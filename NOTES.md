@@ -1,22 +1,22 @@
 # Notes
 
 ## Open questions
-- What if a chain goes round in a circle? With mates, a bird can be ousted more than once. No circle is known, and a search for long chains got no further than 32 hops. Here a bird that's ousted by the 100th hop challenges nobody, and takes the best of the closest free perches.
-- What if a displaced bird can win nothing nearby? Here it flies to the closest free perch, and to the best of those if several are as close.
-- Does "the best nut" call for lesser ones? Here each tree has one nut, on a twig that bears only the smallest macaw. A chain leaves it to her by moving the birds that watch it, who then stop to preen.
-- Does the toucan's hint break rule 5? It names no rank and no mates, so here it stays. But it comes from the true order, and in the first three trees its trick is the whole answer. Roosting three times gets it with no turn played. The alternatives are to count only the days on which she tried a trick, or to drop it.
-- Has she witnessed an ousting that's behind the leaves? Here she hasn't, so it stays out of the notebook, though the screen shows who took whose perch. The alternatives are to note it without its allies, or to hide those moves.
+None.
 
 ## Rules that must always hold
 1. A squabble is decided by the birds' ranks and by their mates within reach, and never by luck.
-2. A displaced bird takes the best nearby perch that it can win. I lose every argument, so that may be mine.
+2. A displaced bird takes the best nearby perch that it can win. I lose every argument, so that may be mine. If it can win nothing nearby, it flies to the closest free perch, and to the best of those if several are as close. The exception is a bird that's ousted by a chain's 100th hop, which challenges nobody, and takes the best of the closest free perches.
 3. Every chain ends, with no bird lost and no two on one perch.
-4. My notebook lists every result that I witnessed, and nothing else.
-5. The game never gives away a rank or a pair of mates that I haven't worked out.
+4. My notebook lists every result that I witnessed, and nothing else. I haven't witnessed an ousting behind the leaves, though I see who took whose perch.
+5. The game never gives away a rank or a pair of mates that I haven't worked out. The exception is the toucan's hint, which comes from the true order. From my fourth day in a tree, however I spent the others, he names the first trick of a solution.
 6. The nut opens after three quiet turns of cracking in a row, and in no other way.
 7. Every tree that I'm given can be won, but not without a trick.
+8. Until I press `g`, rehearsing changes nothing but my plan and my ladder: no turn, trick, bird, note, event of the day or nut.
+9. A rehearsal depends only on what I can see, my notebook and my steps. If my guess is the true order, mates included, every step goes as rehearsed.
+10. Carrying out a plan leaves the game just as typing those steps would, and never goes past one that turned out differently.
 
 ## Other rules
+- Each tree has one nut, on a twig that bears only the smallest macaw. A chain leaves it to her by moving the birds that watch it, who then stop to preen.
 - "Nearby" and "within reach" mean the eight perches around one. A mate has to be within reach of the perch in dispute.
 - In a flock of n, the ranks run from n down to 1. A tie goes to the holder, and mates that squabble with each other go by rank alone.
 - She witnesses a squabble if the perch in dispute is at most one branch up or down and two perches along. If she sidles, that's counted from the perch that she sidles to. She always knows where every bird sits.
@@ -28,8 +28,22 @@
 - A scrap can go on any perch in sight, except her own, the twig and those above her. If nobody can beat the holder, it's wasted.
 - A preening bird doesn't watch the nut, bicker or go for scraps. It still defends its perch and backs up its mate.
 - A day has 60 turns. Aiming, the notebook and refused actions take none.
-- From the fourth day in a tree, a toucan names the first trick of a solution.
 - A tree's solution uses all of the day's tricks, and never hangs on mates that she couldn't see back each other up as the flock bickers.
 - The ladder that she starts with foretells no solution that goes straight from trick to trick. In a tree with mates, nor do the true ranks without them.
 - Once she has scrolled the day's events back, they stay there as she sidles or waits.
 - After tree 4,294,967,295 comes tree 1.
+- A forecast says "Nobody would be left watching the nut!" only if, by her guess, sidles, waits and cracks alone could then open it today. If nobody would be watching but they couldn't, it says "Nobody would be watching, but not for long enough."
+
+### Rehearsing
+- A rehearsal starts from how things stand, unless the day is over. All the day's rules apply, and squabbles go by her ladder and the mates that she has seen. She can't roost in one.
+- Each allowed action adds a step, which holds a sidle's direction, a crowd's bird or a scrap's perch. An imagined chain happens at once, and isn't shown hop by hop.
+- `p` leaves a rehearsal even from an aim or the notebook, where Esc only closes those. `u`, `x` and `g` do nothing there.
+- The plan is played afresh at each `p`, and whenever she sorts her ladder. A step that can't be done is marked with the reason, and the rehearsal stands just before it. It and the later steps are kept until a new step replaces them, and `u` still removes the last of them.
+- A step after the nut has opened can't be done. The rehearsal still tells of the win, and counts the steps up to it.
+- A rehearsal lists the results that its tricks count on and that she hasn't witnessed, up to any marked step. Each is listed once, whichever bird starts it, as in the notebook.
+- The plan survives leaving and roosting. A new tree starts without one.
+
+### Carrying out a plan
+- `g` is refused if the plan is empty or has a marked step.
+- After each step, her perch and each bird's perch and preening are compared with the rehearsal as it was when she pressed `g`. At the first difference it stops, names the step until her next key, and keeps the whole plan, even if that was the last step. If nothing differs, the plan is emptied.
+- The steps come a quarter of a second apart, and each chain is shown as usual. `q` quits, and any other key skips to the start of the next chain, or else to the end.
