@@ -1,21 +1,5 @@
-// A Session runs the view with no terminal.
 import random
-
-type Player { app: App, session: ui.Session }
-
-// In tree 3 of this forest, Dot and Flo are mates, and she wins by crowding Flo.
-fn Player.new(tree_number: puzzle.TreeNumber = 3) -> Player {
-  var player = Player { app: App.new(Game.new(1, tree_number)), session: ui.Session.new((80, 24)) }
-  _ = player.press(" ")  // This closes the rules.
-  player
-}
-
-// Returns the text on the screen after these keys are typed.
-fn Player.press(edit self, typed: Str) -> Text {
-  @session.send_keys(typed, uses_alt: false)
-  frame = @session.render((edit provider) => with ui.View = edit provider { show(edit @app) })
-  frame.text()
-}
+import ./players { Player }
 
 test "the first screen shows the tree, the watchers and the keys" {
   var player = Player.new()

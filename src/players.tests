@@ -1,0 +1,26 @@
+// Plays the game by its keys, for the screen tests. A Session runs the view with no terminal.
+import extra/term_ui as ui
+import ./app { App }
+import ./game { Game }
+import ./puzzle { TreeNumber }
+import ./view
+
+pub data Player { app: App, session: ui.Session }
+
+// In tree 3 of forest 1, Dot and Flo are mates, and she wins by crowding Flo.
+pub fn Player.new(tree_number: TreeNumber = 3, seed: u32 = 1) -> Player {
+  var player = Player {
+    app: App.new(Game.new(seed, tree_number)),
+    session: ui.Session.new((80, 24)),
+  }
+
+  _ = player.press(" ")  // This closes the rules.
+  player
+}
+
+// Returns the text on the screen after these keys are typed.
+pub fn Player.press(edit self, typed: Str) -> Text {
+  @session.send_keys(typed, uses_alt: false)
+  frame = @session.render((edit provider) => with ui.View = edit provider { view.show(edit @app) })
+  frame.text()
+}
