@@ -4,11 +4,13 @@ import ./chain { Hop }
 import ./day { Action, Day }
 import ./flock { Bird, Outcome }
 import ./notebook { Notebook }
+import ./solver
 
 pub data Forecast {
   trick: Action,
   hops: List<Hop>,
   watchers: List<Bird>,   // who would still be watching the nut
+  frees_nut: Bool,        // She could then open it today, with no other trick.
   unseen: List<Outcome>,  // the results that it counts on, and that she hasn't witnessed
 }
 
@@ -20,6 +22,7 @@ pub fn Forecast.new(today: Day, notes: Notebook, trick: Action) -> Forecast {
     trick,
     hops: turn.hops(),
     watchers: imagined.watchers(),
+    frees_nut: solver.can_dash_for_nut(imagined, notes.guess()),
     unseen: outcomes.filter(outcome => not notes.results.any(seen => seen.implies(outcome))),
   }
 }

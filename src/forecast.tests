@@ -1,5 +1,7 @@
 import ./fixtures { ada, bix, cal, dot, plain_order, sample_day }
 import ./flock { Bird, PeckingOrder, Side }
+import ./puzzle
+import ./tree { Direction }
 
 test "a right guess foretells the chain" {
   var today = sample_day([8, 19, 20, 22], you: 14)
@@ -38,4 +40,53 @@ test "holding off a pair doesn't show that a bird could oust them" {
   held = Outcome { challenger: pair, holder: single, challenger_won: false }
   ousted = Outcome { challenger: single, holder: pair, challenger_won: true }
   expect ousted.implies(held) and not held.implies(ousted)
+}
+
+// A slow model, which tries every series of sidles, waits and cracks until dusk.
+fn could_open_nut(start: Day, order: PeckingOrder) -> Bool {
+  actions = Direction.all.map(way => Action.sidle(way)) + [:wait, :crack]
+  var days: List<Day> = [start]
+  while not days.is_empty() {
+    var next_days = List<Day>()
+    for today in days {
+      for action in actions {
+        var next = copy today
+        _ = next.play(order, action) catch _ { continue }
+        if next.is_won() { return true }
+        next_days.push_unique(next)
+      }
+    }
+
+    days = next_days
+  }
+
+  false
+}
+
+test "a trick frees the nut exactly if sidles, waits and cracks could then open it" {
+  set_time_limit(120s)
+  (seed, number) = each((2, 1), (1, 2), (1, 3))
+  secret = puzzle.generate(u32(seed), number)
+  var today = copy secret.dawn, notes = Notebook.new(secret.order.ladder)
+  var (freed, too_brief) = (0, 0)
+  while not today.is_over() {
+    for later in solver.strolls(today, secret.order) {
+      for trick in later.possible_crowds() + later.possible_scraps() {
+        forecast = Forecast.new(later, notes, trick)
+        if not forecast.watchers.is_empty() {
+          expect not forecast.frees_nut
+          continue
+        }
+
+        var imagined = copy later
+        _ = imagined.play(notes.guess(), trick)
+        expect forecast.frees_nut == could_open_nut(imagined, notes.guess())
+        if forecast.frees_nut { freed += 1 } else { too_brief += 1 }
+      }
+    }
+
+    notes.record(today.play(secret.order, :wait))
+  }
+
+  expect freed > 0 and too_brief > 0
 }

@@ -1,8 +1,10 @@
 // Plays the game by its keys, for the screen tests. A Session runs the view with no terminal.
 import extra/term_ui as ui
 import ./app { App }
+import ./flock
 import ./game { Game }
 import ./puzzle { TreeNumber }
+import ./tree
 import ./view
 
 pub data Player { app: App, session: ui.Session }
@@ -23,4 +25,26 @@ pub fn Player.press(edit self, typed: Str) -> Text {
   @session.send_keys(typed, uses_alt: false)
   frame = @session.render((edit provider) => with ui.View = edit provider { view.show(edit @app) })
   frame.text()
+}
+
+// Carries each bird up to its place in the notebook. `names` has the top bird first.
+pub fn Player.sort(edit self, names: Str) -> Text {
+  for rung, name in names.words().list() {
+    from = @app.game.notebook.ladder.find_where(bird => flock.name(bird) == name)
+      else panic("the flock has no {name}")
+    _ = @press("n{"j".repeat(from)} {"k".repeat(from - rung)}n")
+  }
+
+  @press("")
+}
+
+// Aims a trick, given in the screen's words, such as "crowd Ada" or "drop a scrap on 17".
+pub fn Player.aim(edit self, trick: Str) -> Text {
+  var screen = @press(trick[..1])
+  for _ in tree.all_perches {
+    if screen.contains("You could {trick}.") { return screen }
+    screen = @press("\t")
+  }
+
+  panic("she can't {trick}")
 }

@@ -56,6 +56,12 @@ fn Line.wins(self, order: PeckingOrder) -> List<Line> {
 
 pub fn wins(dawn: Day, order: PeckingOrder) -> List<Line> { Line { day: dawn }.wins(order) }
 
+// Sidles, waits and cracks alone can open the nut. They move no bird, and the preening only runs
+// out, so if the shortest walk is too slow then so is any other.
+pub fn can_dash_for_nut(today: Day, order: PeckingOrder) -> Bool {
+  Line { day: today }.dash_for_nut(order) is not none
+}
+
 // Returns the day as it would be after a walk to each perch that she can get to.
 pub fn strolls(today: Day, order: PeckingOrder) -> List<Day> {
   Line { day: today }.walks(order).map(walk => walk.day)

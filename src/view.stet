@@ -101,8 +101,10 @@ fn show_plan(today: Day, plan: Forecast) {
   moves = plan.hops.map(hop => ink.name(hop.bird) + say("→{today.tree.comfort(hop.to)}"))
   ui.styled_text(if moves.is_empty() { say("Nobody moves.") } else { ink.series(moves) + say(".") })
 
-  if plan.watchers.is_empty() {
+  if plan.frees_nut {
     ui.text("Nobody would be left watching the nut!", ink.good)
+  } else if plan.watchers.is_empty() {
+    ui.text("Nobody would be watching, but not for long enough.", ink.gold)
   } else {
     ui.styled_text(
       say("Still watching the nut: ") + ink.series(plan.watchers.map(ink.name)) + say(".")

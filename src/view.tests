@@ -149,6 +149,17 @@ test "the forecast follows her guess, and not the truth" {
   expect player.press("\x1bnjjjjj kkkkkncl").contains("Flo→23, Cal→21 and Dot→19.")
 }
 
+test "the forecast promises the nut only if she could get to it in time" {
+  var player = Player.new(1, seed: 2)
+  _ = player.sort("Bix Ada Cal Dot Eko")
+  too_far = player.aim("crowd Bix")
+  expect too_far.contains("Nobody would be watching, but not for long enough.")
+  expect not too_far.contains("Nobody would be left")
+
+  _ = player.press("\x1bh")
+  expect player.aim("crowd Bix").contains("Nobody would be left watching the nut!")
+}
+
 test "a chain is shown a hop at a time, and ends by itself" {
   var player = Player.new()
   first = player.press("kcl\r")
