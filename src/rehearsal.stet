@@ -1,0 +1,52 @@
+// How a plan would go if the player's guess were right. The truth isn't passed in, so a rehearsal
+// can't give it away.
+import ./day { Action, Day, Refusal }
+import ./flock { Outcome }
+import ./notebook { Notebook }
+
+pub type Rehearsal {
+  pub readonly steps: List<Action>,
+  pub readonly days: List<Day>,        // before the first step, and after each one that can be done
+  pub readonly refusal: Refusal?,      // why the step after those can't be done
+  pub readonly unseen: List<Outcome>,  // what their tricks count on, and she hasn't witnessed
+}
+
+pub fn Rehearsal.new(today: Day, notes: Notebook, steps: [Action]) -> Rehearsal {
+  guess = notes.guess()
+  var imagined = copy today, days: List<Day> = [today], refusal: Refusal? = none
+  var counted_on = List<Outcome>()
+  for step in steps {
+    turn = imagined.play(guess, step) catch reason {
+      refusal = reason
+      break
+    }
+
+    days.push(imagined)
+    if step.is_trick() {
+      counted_on += turn.squabbles().map(squabble => squabble.outcome)
+    }
+  }
+
+  Rehearsal { steps, days, refusal, unseen: unwitnessed(counted_on, notes) }
+}
+
+// A result is listed once, whichever bird started it.
+fn unwitnessed(outcomes: [Outcome], notes: Notebook) -> List<Outcome> {
+  var listed = List<Outcome>()
+  for outcome in outcomes {
+    if not (notes.results + listed).any(known => known.implies(outcome)) { listed.push(outcome) }
+  }
+
+  listed
+}
+
+pub fn Rehearsal.steps_done(self) -> Size { @days.size - 1 }
+
+// Returns how things would stand after the last step that can be done.
+pub fn Rehearsal.day(self) -> Day { @days[@steps_done()] }
+
+// Returns the plan with this step next, in place of any that can't be reached.
+pub fn Rehearsal.followed_by(self, step: Action) -> List<Action> {
+  if @day().refusal(step) is some(reason) { fail reason }
+  @steps[..@steps_done()] + [step]
+}
