@@ -1,8 +1,9 @@
 // The state of the interface, and what the player can do to it.
-import ./day { Action, Refusal }
+import ./day { Action, Day, Refusal }
 import ./game { Game }
 import ./ink { Phrase, say }
 import ./puzzle
+import ./rehearsal { Rehearsal }
 import ./replay { Replay }
 import ./story
 
@@ -20,9 +21,14 @@ pub data Pencil { rung: Size = 0, is_carrying: Bool = false }
 
 pub type Mode = reading_rules | watching | aiming(Aim) | writing(Pencil) | replaying(Replay)
 
+// Whether her actions are real. She can aim, write or read the rules in a rehearsal too.
+pub type Phase = playing | rehearsing
+
 pub type App {
   pub readonly game: Game,
   pub mode: Mode = :reading_rules,
+  pub readonly phase: Phase = :playing,
+  pub readonly plan: List<Action> = [],
   pub readonly log: List<Phrase> = [],  // what has happened today
   pub notice: Text = "",                // why the last key did nothing
 }
@@ -49,22 +55,26 @@ fn App.greet_dawn(edit self) {
   }
 }
 
+// This is played afresh at each call, so it always follows the day and her ladder.
+pub fn App.rehearsal(self) -> Rehearsal { Rehearsal.new(@game.day, @game.notebook, @plan) }
+
+// Returns the day that she sees and acts in, which in a rehearsal is the imagined one.
+pub fn App.shown_day(self) -> Day {
+  if @phase is :rehearsing { @rehearsal().day() } else { @game.day }
+}
+
 pub fn App.aim_crowd(edit self) {
-  @aim(
-    @game.day.possible_crowds(),
-    if @game.day.tricks.crowds == 0 { :no_nerve } else { :not_neighbor },
-  )
+  today = @shown_day()
+  @aim(today.possible_crowds(), if today.tricks.crowds == 0 { :no_nerve } else { :not_neighbor })
 }
 
 pub fn App.aim_scrap(edit self) {
-  @aim(
-    @game.day.possible_scraps(),
-    if @game.day.tricks.scraps == 0 { :no_scraps } else { :nobody_tempted },
-  )
+  today = @shown_day()
+  @aim(today.possible_scraps(), if today.tricks.scraps == 0 { :no_scraps } else { :nobody_tempted })
 }
 
 fn App.aim(edit self, take choices: List<Action>, if_empty: Refusal) {
-  if @game.day.is_over() {
+  if @shown_day().is_over() {
     @notice = Refusal.day_over.message
   } else if choices.is_empty() {
     @notice = if_empty.message
@@ -75,6 +85,10 @@ fn App.aim(edit self, take choices: List<Action>, if_empty: Refusal) {
 
 pub fn App.play(edit self, action: Action) {
   @mode = :watching
+  if @phase is :rehearsing { @add_step(action) } else { @take_turn(action) }
+}
+
+fn App.take_turn(edit self, action: Action) {
   before = @game.day
   turn = @game.play(action) catch refusal {
     @notice = refusal.message
@@ -90,6 +104,28 @@ pub fn App.advance_replay(edit self) {
   @mode = if current.events_left() == 0 { :watching } else { :replaying(current.advanced()) }
 }
 
+pub fn App.start_rehearsal(edit self) {
+  if @game.day.is_over() { @notice = Refusal.day_over.message } else { @phase = :rehearsing }
+}
+
+pub fn App.end_rehearsal(edit self) {
+  @phase = :playing
+  @mode = :watching
+}
+
+fn App.add_step(edit self, step: Action) {
+  @plan = @rehearsal().followed_by(step) catch refusal {
+    @notice = refusal.message
+    return
+  }
+}
+
+pub fn App.remove_last_step(edit self) {
+  if @plan.pop() is none { @notice = "Your plan has no steps." }
+}
+
+pub fn App.clear_plan(edit self) { @plan = [] }
+
 pub fn App.move_pencil(edit self, pencil: Pencil, step: Int) {
   rung = pencil.rung + step
   if not 0 <= rung < @game.notebook.ladder.size { return }
@@ -100,8 +136,14 @@ pub fn App.move_pencil(edit self, pencil: Pencil, step: Int) {
 
 // Goes on to the next tree if she has cracked the nut, or else to another day in this one.
 pub fn App.move_on(edit self) {
+  if @phase is :rehearsing {
+    @notice = "You can't roost while you rehearse. Press p to go back to the real day."
+    return
+  }
+
   if @game.day.is_won() {
     @game = Game.new(@game.seed, puzzle.tree_after(@game.tree_number))
+    @plan = []
   } else {
     @game.start_next_day()
   }

@@ -9,6 +9,7 @@ pub const strong = Style { bold: true }
 pub const good = Style { color: :green, bold: true }
 pub const bad = Style { color: :red, bold: true }
 pub const gold = Style { color: :numbered(214), bold: true }
+pub const banner = Style { color: :cyan, bold: true, reverse: true }
 
 const plumage_colors: [u8; 10] = [196, 33, 178, 40, 208, 135, 44, 205, 112, 105]
 

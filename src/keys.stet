@@ -20,6 +20,9 @@ pub fn handle(edit app: App, event: tui.Event) -> Bool {
   app.notice = ""
   match copy app.mode {
     _ if key is :char('q') => ui.quit()
+    :aiming(_) | :writing(_) if app.phase is :rehearsing and key is :char('p') =>
+      app.end_rehearsal()
+    :watching if app.phase is :rehearsing => handle_rehearsing(edit app, key)
     :watching => handle_in_tree(edit app, key)
     :aiming(aim) => handle_aiming(edit app, aim, key)
     :writing(pencil) => handle_writing(edit app, pencil, key)
@@ -33,12 +36,22 @@ fn handle_in_tree(edit app: App, key: Key) {
   match key {
     :char('n') => app.mode = :writing(Pencil {})
     :char('?') => app.mode = :reading_rules
+    :char('p') => app.start_rehearsal()
     :char('r') => app.move_on()
     :char(' ') | :char('.') => app.play(:wait)
     :char('c') => app.aim_crowd()
     :char('d') => app.aim_scrap()
     :char('e') => app.play(:crack)
     else => if direction_of(key) is some(direction) { app.play(:sidle(direction)) }
+  }
+}
+
+fn handle_rehearsing(edit app: App, key: Key) {
+  match key {
+    :char('p') | :escape => app.end_rehearsal()
+    :char('u') => app.remove_last_step()
+    :char('x') => app.clear_plan()
+    else => handle_in_tree(edit app, key)
   }
 }
 
@@ -65,6 +78,14 @@ fn handle_writing(edit app: App, pencil: Pencil, key: Key) {
 // Returns the keys that are worth showing, each with what it does.
 pub fn hints(app: App) -> List<(Text, Text)> {
   match app.mode {
+    :watching if app.phase is :rehearsing => [
+      ("←↑↓→ . c d e", "act"),
+      ("u", "undo"),
+      ("x", "clear"),
+      ("n", "notes"),
+      ("p", "leave"),
+      ("q", "quit"),
+    ]
     :watching if app.game.day.is_won() => [("r", "fly to the next tree"), ("q", "quit")]
     :watching if app.game.day.is_over() => [
       ("r", "roost until tomorrow"),
@@ -78,6 +99,7 @@ pub fn hints(app: App) -> List<(Text, Text)> {
       ("d", "drop"),
       ("e", "crack"),
       ("n", "notes"),
+      ("p", "rehearse"),
       ("r", "roost"),
       ("?", "rules"),
       ("q", "quit"),

@@ -48,3 +48,19 @@ pub fn Player.aim(edit self, trick: Str) -> Text {
 
   panic("she can't {trick}")
 }
+
+pub fn Player.play_trick(edit self, trick: Str) -> Text {
+  _ = @aim(trick)
+  @press("\r")
+}
+
+// Returns the number of the perch on which each is shown. `names` is as in "you Ada Bix".
+pub fn Player.perches_of(self, names: Str) -> List<Int> {
+  today = @app.shown_day()
+  names.words().map(name => {
+    if name == "you" { return today.tree.comfort(today.you) }
+    bird = today.birds().find_where(bird => flock.name(bird) == name)
+      else panic("the flock has no {name}")
+    today.tree.comfort(today.perches[bird])
+  })
+}

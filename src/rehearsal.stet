@@ -32,12 +32,12 @@ pub fn Rehearsal.new(today: Day, notes: Notebook, steps: [Action]) -> Rehearsal 
 
 // A result is listed once, whichever bird started it.
 fn unwitnessed(outcomes: [Outcome], notes: Notebook) -> List<Outcome> {
-  var listed = List<Outcome>()
+  var covered = copy notes.results
   for outcome in outcomes {
-    if not (notes.results + listed).any(known => known.implies(outcome)) { listed.push(outcome) }
+    if not covered.any(known => known.implies(outcome)) { covered.push(outcome) }
   }
 
-  listed
+  covered.split_off(notes.results.size)
 }
 
 pub fn Rehearsal.steps_done(self) -> Size { @days.size - 1 }

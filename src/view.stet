@@ -3,13 +3,13 @@ import extra/term_ui as ui
 import ./app { App, Pencil }
 import ./day { Day, Tricks, turns_in_day }
 import ./forecast { Forecast }
-import ./game { Game }
 import ./help
 import ./ink { Phrase, say }
 import ./keys
 import ./notebook { Notebook }
 import ./notebook_view
 import ./puzzle
+import ./rehearsal { Rehearsal }
 import ./replay
 import ./scene { Scene }
 import ./story
@@ -19,7 +19,11 @@ const min_rows = 24
 
 pub fn show(edit app: App) {
   ui.with_size((columns, rows) => {
-    if columns < min_columns or rows < min_rows { ask_for_room() } else { show_game(edit app) }
+    if columns < min_columns or rows < min_rows {
+      ask_for_room()
+    } else {
+      show_game(edit app, columns)
+    }
   })
 }
 
@@ -31,20 +35,25 @@ fn ask_for_room() {
   if ui.is_pressed(:char('q')) { ui.quit() }
 }
 
-fn show_game(edit app: App) {
+fn show_game(edit app: App, columns: Size) {
   ui.intercept_keys(event => keys.handle(edit app, event))
   if app.mode is :replaying(_) and ui.every("replay", replay.beat) { app.advance_replay() }
 
-  show_header(app.game)
+  show_header(app)
   show_body(app)
-  show_footer(app)
+  show_footer(app, columns)
 }
 
-fn show_header(game: Game) {
-  today = game.day
-  place = "Tree {game.tree_number}: {puzzle.stage_of(game.tree_number).title}"
+fn show_header(app: App) {
+  (game, today) = (app.game, app.shown_day())
+  place = if app.phase is :rehearsing {
+    say("Rehearsal", ink.banner) + say(" in tree {game.tree_number}")
+  } else {
+    say("Tree {game.tree_number}: {puzzle.stage_of(game.tree_number).title}", ink.gold)
+  }
+
   ui.row(gap: 3, padding: (1, 0), () => {
-    ui.styled_text(say(place, ink.gold) + say(", day {game.day_number}"), wraps: false)
+    ui.styled_text(place + say(", day {game.day_number}"), wraps: false)
     ui.spacer()
     ui.label("Crowds {today.tricks.crowds}")
     ui.label("Scraps {today.tricks.scraps}")
@@ -53,18 +62,22 @@ fn show_header(game: Game) {
 }
 
 fn show_body(app: App) {
-  (today, notes) = (app.game.day, app.game.notebook)
+  (today, notes) = (app.shown_day(), app.game.notebook)
   match app.mode {
     :reading_rules => help.show(width: min_columns)
-    :watching => show_tree(Scene.of(today), notes, () => {
+    :watching if app.phase is :rehearsing => show_tree(app, Scene.of(today), () => {
+      rehearsed = app.rehearsal()
+      ui.styled_text(imagined_status(rehearsed))
+    })
+    :watching => show_tree(app, Scene.of(today), () => {
       ui.styled_text(status(today))
       show_log(app.log)
     })
     :aiming(aim) => {
       plan = Forecast.new(today, notes, aim.chosen())
-      show_tree(Scene.of(today, plan), notes, () => show_plan(today, plan))
+      show_tree(app, Scene.of(today, plan), () => show_plan(today, plan))
     }
-    :replaying(chain) => show_tree(chain.scene(), notes, () => {
+    :replaying(chain) => show_tree(app, chain.scene(), () => {
       ui.label("Feathers fly!", ink.gold)
       show_log(app.log[..app.log.size - chain.events_left()])
     })
@@ -79,13 +92,19 @@ fn show_notebook(notes: Notebook, pencil: Pencil) {
   })
 }
 
-fn show_tree(picture: Scene, notes: Notebook, below: fn()) {
+fn show_tree(app: App, picture: Scene, below: fn()) {
+  title = if app.phase is :rehearsing {
+    "░░░░░ Rehearsal: none of this has happened ░░░░░"
+  } else {
+    "The Smallest Macaw"
+  }
+
   ui.row(height: :fixed(scene.height + 2), () => {
-    ui.panel("The Smallest Macaw", width: :fixed(scene.width + 2), () => {
+    ui.panel(title, width: :fixed(scene.width + 2), () => {
       ui.canvas((edit frame) => picture.draw(edit frame))
     })
 
-    notebook_view.show_ladder(notes, none)
+    notebook_view.show_ladder(app.game.notebook, none)
   })
 
   ui.column(height: :fill, padding: (1, 0), below)
@@ -142,11 +161,34 @@ fn status(today: Day) -> Phrase {
   if today.tricks == Tricks {} { line + say(" No tricks left.", ink.bad) } else { line }
 }
 
-fn show_footer(app: App) {
-  hints = keys.hints(app)
-    .flat_map(((key, effect)) => say(" {key}", ink.strong) + say(" {effect} ", ink.faint))
+fn imagined_status(rehearsed: Rehearsal) -> Phrase {
+  imagined = rehearsed.day()
+  if imagined.is_won() {
+    turns = rehearsed.steps_done().with_noun("turn", "turns")
+    return say("The nut would be yours in {turns}.", ink.good)
+  }
+
+  if imagined.is_over() {
+    say("Dusk would fall, and you'd go hungry.", ink.bad)
+  } else {
+    status(imagined)
+  }
+}
+
+fn show_footer(app: App, columns: Size) {
   ui.styled_text(
-    if app.notice.is_empty() { hints } else { say(" {app.notice}", ink.bad) },
+    if app.notice.is_empty() {
+      hint_line(keys.hints(app), columns)
+    } else {
+      say(" {app.notice}", ink.bad)
+    },
     wraps: false,
   )
+}
+
+// The hints close up if there's no room for a wider gap between them.
+fn hint_line(hints: [(Text, Text)], columns: Size) -> Phrase {
+  width = hints.sum(((key, effect)) => " {key} {effect} ".char_count())
+  gap = if width <= columns { " " } else { "" }
+  hints.flat_map(((key, effect)) => say(" {key}", ink.strong) + say(" {effect}{gap}", ink.faint))
 }

@@ -152,6 +152,7 @@ test "the forecast follows her guess, and not the truth" {
 test "the forecast promises the nut only if she could get to it in time" {
   var player = Player.new(1, seed: 2)
   _ = player.sort("Bix Ada Cal Dot Eko")
+  _ = player.press(each("", "p"))  // It's the same in a rehearsal.
   too_far = player.aim("crowd Bix")
   expect too_far.contains("Nobody would be watching, but not for long enough.")
   expect not too_far.contains("Nobody would be left")
