@@ -84,7 +84,7 @@ pub fn hints(app: App) -> List<(Text, Text)> {
       ("x", "clear"),
       ("n", "notes"),
       ("p", "leave"),
-      ("q", "quit"),
+      ("PgUp PgDn", "scroll"),
     ]
     :watching if app.game.day.is_won() => [("r", "fly to the next tree"), ("q", "quit")]
     :watching if app.game.day.is_over() => [

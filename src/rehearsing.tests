@@ -1,5 +1,7 @@
 // Rehearsing, by its keys and its screens.
+import ./ink
 import ./players { Player }
+import ./story
 
 const true_ranks = "Ada Dot Bix Cal Eko"  // in tree 1 of forest 1
 
@@ -10,6 +12,12 @@ fn rehearse_opening() -> Player {
   _ = player.play_trick("crowd Ada")
   _ = player.press("l")
   player
+}
+
+// Returns the numbered steps that are on the screen.
+fn steps_on(screen: Str) -> List<Text> {
+  cells = screen.replace("\n", "  ").split_text("  ").map(cell => "{cell.trim()}")
+  cells.filter(cell => cell.cut_text(". ") is (number, some(_)) and number.to_int() is not none)
 }
 
 test "a rehearsal goes by her guess, and leaves the real day as it was" {
@@ -32,6 +40,69 @@ test "sorting her ladder plays the plan afresh, and she keeps the ladder" {
   expect player.perches_of("Dot Cal Eko") == [22, 17, 12]
   expect player.press("eee").contains("The nut would be yours in 6 turns.")
   expect player.press("p").contains("4 Dot") and not player.app.game.day.is_won()
+}
+
+fn rehearse_win() -> Player {
+  var player = rehearse_opening()
+  _ = player.sort(true_ranks)
+  _ = player.press("eee")
+  player
+}
+
+test "it shows the steps, and the results that their tricks count on" {
+  var player = rehearse_win()
+  screen = player.press("")
+  expect steps_on(screen) == [
+    "1. sidle down", "2. crowd Ada", "3. sidle right", "4. crack the nut", "5. crack the nut",
+    "6. crack the nut",
+  ]
+  expect screen.contains(
+    "You haven't seen Ada v Dot, Dot v Cal, Cal v Ada, Cal v Eko and Eko v Dot."
+  )
+  expect player.press("x").contains("No steps yet.")
+}
+
+test "a step that can't be done is marked, and kept until a new one replaces it" {
+  var player = rehearse_win()
+  screen = player.sort("Ada Bix Cal Dot Eko")
+  expect steps_on(screen).size == 6 and screen.contains("✗  4. crack the nut")
+  expect screen.contains("Step 4 can't be done. You have to be on the twig to crack the nut.")
+  expect player.perches_of("you") == [20] and steps_on(player.press("e")).size == 6
+  expect player.sort(true_ranks).contains("The nut would be yours in 6 turns.")
+
+  _ = player.sort("Ada Bix Cal Dot Eko")
+  mended = player.press(".")
+  expect steps_on(mended)[3..] == ["4. wait"]
+  expect not mended.contains("✗") and not mended.contains("can't be done")
+}
+
+test "a step after the win is marked, and isn't counted" {
+  var player = Player.new()
+  screen = player.press("kcl\r jlkpeeepep")
+  expect screen.contains("The nut would be yours in 2 turns.")
+  expect screen.contains("Step 3 can't be done. The day is over.")
+  expect not player.press("u").contains("✗")
+}
+
+test "a plan of 60 steps scrolls, and opens at its marked step or its last" {
+  var player = Player.new(1)
+  newest = player.press("p" + ".".repeat(60))
+  expect steps_on(newest).has("60. wait")
+
+  var listed = Set.of(steps_on(newest))
+  for _ in 0..4 { listed.extend(steps_on(player.press("\x1b[5~"))) }
+  expect listed == Set.of(List.filled_by(60, index => "{index + 1}. wait"))
+  expect player.press("pp") == newest
+  expect player.press("p{".".repeat(30)}p").contains("✗ 31. wait")
+}
+
+test "all that a long plan counts on can be read after its steps" {
+  set_time_limit(120s)
+  var player = Player.new(5)
+  screen = player.press("pkd\rcl\r" + ".".repeat(57))
+  sentence = ink.plain(story.unseen(player.app.rehearsal().unseen))
+  expect player.app.plan.size == 60 and sentence.size > 80
+  expect screen.replace("┃", "").words().list().join(" ").contains("60. wait {sentence}")
 }
 
 test "she rehearses two tricks with the mates that she has seen, and takes steps back" {
@@ -84,5 +155,5 @@ test "the plan is played from how things stand, and lasts until she leaves the t
 test "the hints teach the keys of a rehearsal, and fit on the screen" {
   var player = Player.new()
   expect player.press("").contains("p rehearse r roost ? rules q quit")
-  expect player.press("p").contains("u undo  x clear  n notes  p leave  q quit")
+  expect player.press("p").contains("u undo  x clear  n notes  p leave  PgUp PgDn scroll")
 }

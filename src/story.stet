@@ -19,6 +19,12 @@ pub fn result(outcome: Outcome) -> Phrase {
   ink.side(outcome.winner()) + say(verb) + ink.side(outcome.loser())
 }
 
+pub fn unseen(outcomes: [Outcome]) -> Phrase {
+  matches =
+    outcomes.map(outcome => ink.side(outcome.challenger) + say(" v ") + ink.side(outcome.holder))
+  say("You haven't seen ", ink.gold) + ink.series(matches) + say(".")
+}
+
 pub fn action(home: Tree, deed: Action) -> Phrase {
   match deed {
     :wait => say("wait")

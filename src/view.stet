@@ -10,6 +10,7 @@ import ./notebook { Notebook }
 import ./notebook_view
 import ./puzzle
 import ./rehearsal { Rehearsal }
+import ./rehearsal_view
 import ./replay
 import ./scene { Scene }
 import ./story
@@ -68,6 +69,7 @@ fn show_body(app: App) {
     :watching if app.phase is :rehearsing => show_tree(app, Scene.of(today), () => {
       rehearsed = app.rehearsal()
       ui.styled_text(imagined_status(rehearsed))
+      rehearsal_view.show(rehearsed)
     })
     :watching => show_tree(app, Scene.of(today), () => {
       ui.styled_text(status(today))
@@ -130,12 +132,7 @@ fn show_plan(today: Day, plan: Forecast) {
     )
   }
 
-  if not plan.unseen.is_empty() {
-    matches = plan.unseen.map(
-      outcome => ink.side(outcome.challenger) + say(" v ") + ink.side(outcome.holder)
-    )
-    ui.styled_text(say("You haven't seen ", ink.gold) + ink.series(matches) + say("."))
-  }
+  if not plan.unseen.is_empty() { ui.styled_text(story.unseen(plan.unseen)) }
 }
 
 fn show_log(log: [Phrase]) {
