@@ -1,4 +1,5 @@
 // The state of the interface, and what the player can do to it.
+import ./attempt { Attempt }
 import ./day { Action, Day, Refusal }
 import ./game { Game }
 import ./ink { Phrase, say }
@@ -6,6 +7,8 @@ import ./puzzle
 import ./rehearsal { Rehearsal }
 import ./replay { Replay }
 import ./story
+
+const no_steps = "Your plan has no steps."
 
 // The tricks that she's choosing among.
 pub type Aim { choices: List<Action>, index: Size = 0 } where index < choices.size
@@ -21,8 +24,9 @@ pub data Pencil { rung: Size = 0, is_carrying: Bool = false }
 
 pub type Mode = reading_rules | watching | aiming(Aim) | writing(Pencil) | replaying(Replay)
 
-// Whether her actions are real. She can aim, write or read the rules in a rehearsal too.
-pub type Phase = playing | rehearsing
+// Whether her actions are real, imagined or taken from her plan. She can aim, write or read the
+// rules in a rehearsal too.
+pub type Phase = playing | rehearsing | carrying_out(Attempt)
 
 pub type App {
   pub readonly game: Game,
@@ -30,7 +34,7 @@ pub type App {
   pub readonly phase: Phase = :playing,
   pub readonly plan: List<Action> = [],
   pub readonly log: List<Phrase> = [],  // what has happened today
-  pub notice: Text = "",                // why the last key did nothing
+  pub notice: Text = "",                // why the last key did nothing, or her plan stopped
 }
   // Until she wins, she stays in her tree and keeps her notes.
   claim every method {
@@ -101,7 +105,17 @@ fn App.take_turn(edit self, action: Action) {
 
 pub fn App.advance_replay(edit self) {
   :replaying(current) = @mode else return
-  @mode = if current.events_left() == 0 { :watching } else { :replaying(current.advanced()) }
+  if current.events_left() == 0 {
+    @finish_showing()
+  } else {
+    @mode = :replaying(current.advanced())
+  }
+}
+
+// Skips the rest of a chain, and any steps of her plan up to the next chain.
+pub fn App.hurry(edit self) {
+  @finish_showing()
+  while @is_between_steps() { @take_next_step() }
 }
 
 pub fn App.start_rehearsal(edit self) {
@@ -121,10 +135,47 @@ fn App.add_step(edit self, step: Action) {
 }
 
 pub fn App.remove_last_step(edit self) {
-  if @plan.pop() is none { @notice = "Your plan has no steps." }
+  if @plan.pop() is none { @notice = no_steps }
 }
 
 pub fn App.clear_plan(edit self) { @plan = [] }
+
+pub fn App.carry_out(edit self) {
+  rehearsed = @rehearsal()
+  if @plan.is_empty() {
+    @notice = no_steps
+  } else if rehearsed.refusal is not none {
+    @notice = "You can't carry out a plan that has a marked step."
+  } else {
+    @phase = :carrying_out(Attempt { rehearsed })
+    @take_next_step()
+  }
+}
+
+pub fn App.is_between_steps(self) -> Bool { @phase is :carrying_out(_) and @mode is :watching }
+
+pub fn App.take_next_step(edit self) {
+  :carrying_out(current) = @phase else return
+  if current.progress(@game.day) is :next_step(step) {
+    @phase = :carrying_out(Attempt { ..current, steps_done: current.steps_done + 1 })
+    @take_turn(step)
+  }
+
+  if @mode is not :replaying(_) { @finish_showing() }
+}
+
+// A plan only ends once its latest step has been shown.
+fn App.finish_showing(edit self) {
+  @mode = :watching
+  :carrying_out(current) = @phase else return
+  match current.progress(@game.day) {
+    :next_step(_) => return
+    :went_differently => @notice = "Step {current.steps_done} didn't go as you rehearsed."
+    :finished => @plan = []
+  }
+
+  @phase = :playing
+}
 
 pub fn App.move_pencil(edit self, pencil: Pencil, step: Int) {
   rung = pencil.rung + step

@@ -117,6 +117,11 @@ pub fn Day.preening_left(self, bird: Bird) -> Size { @preening[bird] }
 
 pub fn Day.is_alert(self, bird: Bird) -> Bool { @preening[bird] == 0 }
 
+// She and each bird are on the same perches, and each has as long to preen.
+pub fn Day.is_arranged_like(self, other: Day) -> Bool {
+  @you == other.you and @perches == other.perches and @preening == other.preening
+}
+
 pub fn Day.is_watching_nut(self, bird: Bird) -> Bool {
   @is_alert(bird) and @perches[bird].is_near(@tree.twig)
 }

@@ -15,11 +15,12 @@ table direction_of(key: Key) -> Direction? {
 // Returns false for the events that are left to the widgets, such as scrolling and Ctrl-C.
 pub fn handle(edit app: App, event: tui.Event) -> Bool {
   :key(key, :plain) = event else return false
-  if key is :page_up | :page_down { return false }
+  if key is :page_up | :page_down and app.phase is not :carrying_out(_) { return false }
 
   app.notice = ""
   match copy app.mode {
     _ if key is :char('q') => ui.quit()
+    _ if app.phase is :carrying_out(_) => app.hurry()
     :aiming(_) | :writing(_) if app.phase is :rehearsing and key is :char('p') =>
       app.end_rehearsal()
     :watching if app.phase is :rehearsing => handle_rehearsing(edit app, key)
@@ -51,6 +52,7 @@ fn handle_rehearsing(edit app: App, key: Key) {
     :char('p') | :escape => app.end_rehearsal()
     :char('u') => app.remove_last_step()
     :char('x') => app.clear_plan()
+    :char('g') => app.carry_out()
     else => handle_in_tree(edit app, key)
   }
 }
@@ -78,10 +80,12 @@ fn handle_writing(edit app: App, pencil: Pencil, key: Key) {
 // Returns the keys that are worth showing, each with what it does.
 pub fn hints(app: App) -> List<(Text, Text)> {
   match app.mode {
+    _ if app.phase is :carrying_out(_) => [("space", "hurry"), ("q", "quit")]
     :watching if app.phase is :rehearsing => [
       ("←↑↓→ . c d e", "act"),
       ("u", "undo"),
       ("x", "clear"),
+      ("g", "carry out"),
       ("n", "notes"),
       ("p", "leave"),
       ("PgUp PgDn", "scroll"),

@@ -1,6 +1,7 @@
 // Plays the game by its keys, for the screen tests. A Session runs the view with no terminal.
 import extra/term_ui as ui
 import ./app { App }
+import ./attempt
 import ./flock
 import ./game { Game }
 import ./puzzle { TreeNumber }
@@ -63,4 +64,27 @@ pub fn Player.perches_of(self, names: Str) -> List<Int> {
       else panic("the flock has no {name}")
     today.tree.comfort(today.perches[bird])
   })
+}
+
+// Lets time pass until a plan has been carried out, and returns each screen along the way.
+pub fn Player.watch_plan(edit self) -> List<Text> {
+  var screens: List<Text> = [@press("")]
+  while @app.phase is :carrying_out(_) {
+    @session.advance(attempt.pause)
+    screens.push(@press(""))
+  }
+
+  screens
+}
+
+// Presses g, and returns the screen once the plan has stopped.
+pub fn Player.carry_out(edit self) -> Text {
+  _ = @press("g")
+  _ = @watch_plan()
+  @press("")
+}
+
+pub fn keys_but_q() -> List<Text> {
+  printable = List.filled_by(95, index => "{Char(u8(32 + index))}").filter(key => key != "q")
+  printable + ["\r", "\t", "\x1b", "\x1b[A", "\x1b[B", "\x1b[C", "\x1b[D"]
 }

@@ -1,6 +1,7 @@
 // What the screen shows.
 import extra/term_ui as ui
 import ./app { App, Pencil }
+import ./attempt
 import ./day { Day, Tricks, turns_in_day }
 import ./forecast { Forecast }
 import ./help
@@ -39,6 +40,7 @@ fn ask_for_room() {
 fn show_game(edit app: App, columns: Size) {
   ui.intercept_keys(event => keys.handle(edit app, event))
   if app.mode is :replaying(_) and ui.every("replay", replay.beat) { app.advance_replay() }
+  if app.is_between_steps() and ui.every("next step", attempt.pause) { app.take_next_step() }
 
   show_header(app)
   show_body(app)
@@ -72,7 +74,12 @@ fn show_body(app: App) {
       rehearsal_view.show(rehearsed)
     })
     :watching => show_tree(app, Scene.of(today), () => {
-      ui.styled_text(status(today))
+      if app.phase is :carrying_out(current) {
+        ui.label("Carrying out your plan: step {current.steps_done} of {app.plan.size}.", ink.gold)
+      } else {
+        ui.styled_text(status(today))
+      }
+
       show_log(app.log)
     })
     :aiming(aim) => {

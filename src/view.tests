@@ -47,13 +47,12 @@ test "keys that are typed into a small window don't spend her turns or her trick
 test "in every mode, the game stands still while it's hidden, and she can still quit" {
   set_time_limit(120s)
   var player = Player.new(2)
-  _ = player.press(each("", "?", "d", "d\r", "n", "n "))
+  _ = player.press(each("", "?", "d", "d\r", "n", "n ", "p.", "p..g", "pd\r.g"))
   player.session.resize(each((79, 24), (80, 23)))
   expect player.press("").contains("Enlarge the window")
 
   before = copy player.app
-  printable = List.filled_by(95, index => "{Char(u8(32 + index))}").filter(key => key != "q")
-  for key in printable + ["\r", "\t", "\x1b", "\x1b[A", "\x1b[B", "\x1b[C", "\x1b[D"] {
+  for key in players.keys_but_q() {
     player.session.advance(replay.beat)
     expect player.press(key).contains("Enlarge the window")
     expect player.app == before and not player.session.has_quit()
