@@ -53,6 +53,7 @@ fn expect_no_leak(
 
   twin = Game { ..game, secret: Puzzle { dawn, order, solution: [] } }
   two_flocks.expect_same_screens(game, twin, actions)
+  two_flocks.expect_same_rehearsals(game, twin, actions)
   two_flocks.differences(dawn, truth, order, actions)
 }
 

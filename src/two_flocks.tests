@@ -101,7 +101,7 @@ fn Twins.press(edit self, key: Str) {
   expect @one.app.log == @other.app.log  // Some of it may have scrolled off the screen.
 }
 
-table key_for(action: Action) -> Str {
+pub table key_for(action: Action) -> Str {
   :wait          => "."
   :sidle(:left)  => "h"
   :sidle(:down)  => "j"
@@ -121,6 +121,8 @@ fn Twins.play(edit self, action: Action) {
   index = aim.choices.find(action) else panic("the trick is one of the choices")
   for _ in 0..aim.choices.size + index { @press("\t") }
   @press("\r")
+  if @one.app.phase is :rehearsing { return }
+
   expect @one.app.mode is :replaying(_)
   while @one.app.mode is :replaying(_) { @press("") }
 }
@@ -137,6 +139,26 @@ fn Twins.browse(edit self) {
   @press(" ")
 }
 
+// Rehearses the actions for as far as her guess allows them.
+fn Twins.rehearse(edit self, actions: [Action]) {
+  for key in ["p", "x"] { @press(key) }
+  for action in actions {
+    if @one.app.shown_day().refusal(action) is not none { break }
+    @play(action)
+  }
+
+  expect @one.app.phase is :rehearsing
+}
+
+// Sorting may mark a step, so she takes those back. She hurries once, and watches the rest.
+fn Twins.sort_and_carry_out(edit self) {
+  @browse()
+  while @one.app.rehearsal().refusal is not none { @press("u") }
+  for key in ["r", "\x1b", "p", "g", "z"] { @press(key) }
+  while @one.app.phase is :carrying_out(_) { @press("") }
+  expect @one.app.phase is :playing and @one.app.game.day.turn > 0
+}
+
 // Plays the actions by their keys in both games, and compares the screens after every key.
 pub fn expect_same_screens(one: Game, other: Game, actions: [Action]) {
   var twins = Twins { one: Window.new(one), other: Window.new(other) }
@@ -151,4 +173,12 @@ pub fn expect_same_screens(one: Game, other: Game, actions: [Action]) {
 
   // She roosts just twice, since the toucan's hint on the fourth day is meant to tell.
   for key in ["r", "r", "e"] { twins.press(key) }
+}
+
+// The same, but she rehearses the actions and then carries them out.
+pub fn expect_same_rehearsals(one: Game, other: Game, actions: [Action]) {
+  var twins = Twins { one: Window.new(one), other: Window.new(other) }
+  twins.press(" ")
+  twins.rehearse(actions)
+  twins.sort_and_carry_out()
 }

@@ -190,6 +190,7 @@ test "any keys at any size leave the game running" {
   set_time_limit(120s)
   var player = Player.new(each(1, 2, 5)), rng = random.new(0)
   typed = ["h", "j", "k", "l", " ", "c", "d", "e", "n", "?", "\r", "\r", "\t", "\x1b[5~", "é"]
+    + each([], ["p", "p", "u", "x", "g", "\x1b"])
   for _ in 0..20 {
     player.session.resize((rng.between(70, 200), rng.between(20, 70)))
     for _ in 0..50 {

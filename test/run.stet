@@ -1,5 +1,6 @@
 // Types into the built program, PROGRAM, on a terminal of its own, and checks what it draws.
-// It wins one tree, and quits.
+// It wins one tree, with a plan for the last steps, carries out the longest plan in the next tree,
+// and quits.
 import exec
 import net
 import tasks
@@ -28,8 +29,14 @@ fn main() {
   terminal = Exec.stream(child, :input) else panic("it has no terminal")
   var screen = tui.Pane.new(80, 24, 0)
   wait_for(terminal, edit screen, "Almendro")
-  terminal.add(" kcl\r jlkeee".bytes)
+  terminal.add(" kcl\r jlpkeee".bytes)
+  wait_for(terminal, edit screen, "The nut would be yours in 4 turns.")
+  terminal.add("g".bytes)
   wait_for(terminal, edit screen, "The best nut is yours")
+  terminal.add("rp{".".repeat(60)}".bytes)
+  wait_for(terminal, edit screen, "60. wait")
+  terminal.add("gz".bytes)
+  wait_for(terminal, edit screen, "Dusk. You go hungry")
   terminal.add("q".bytes)
 
   // Read to the end, since it can't end while the terminal's buffer is full.
