@@ -43,6 +43,14 @@ pub type App {
         and every outcome in old @game.notebook.results { @game.notebook.results.has(outcome) }
     }
   }
+  // Only carrying out her plan lets a rehearsal touch the real day.
+  claim every pub method except [carry_out] {
+    if old @phase is :rehearsing {
+      @game.differs_only_in_ladder(old @game)
+        and @log == old @log
+        and @phase is not :carrying_out(_)
+    }
+  }
 
 pub fn App.new(take game: Game) -> App {
   var app = App { game }
@@ -119,6 +127,8 @@ pub fn App.hurry(edit self) {
 }
 
 pub fn App.start_rehearsal(edit self) {
+  claim identical(self, App { ..old self, phase: @phase, notice: @notice })
+
   if @game.day.is_over() { @notice = Refusal.day_over.message } else { @phase = :rehearsing }
 }
 

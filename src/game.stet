@@ -27,6 +27,13 @@ pub type Game {
   // Any turn that she starts on the twig is a quiet one.
   claim if @day.you == @day.tree.twig and @day.cracks < 3 { not @day.is_nut_watched() }
 
+pub spec fn Game.differs_only_in_ladder(self, other: Game) -> Bool {
+  identical(@secret, other.secret)
+    and (@seed, @tree_number, @day_number) == (other.seed, other.tree_number, other.day_number)
+    and @day == other.day
+    and @notebook.results == other.notebook.results
+}
+
 pub fn Game.new(seed: u32, tree_number: TreeNumber) -> Game {
   claim result.notebook.results.is_empty()
   claim identical(result.day, result.secret.dawn)

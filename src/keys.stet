@@ -14,6 +14,13 @@ table direction_of(key: Key) -> Direction? {
 
 // Returns false for the events that are left to the widgets, such as scrolling and Ctrl-C.
 pub fn handle(edit app: App, event: tui.Event) -> Bool {
+  // In a rehearsal, no key but g touches the real day.
+  claim if old app.phase is :rehearsing and event is not :key(:char('g'), :plain) {
+    app.game.differs_only_in_ladder(old app.game)
+      and app.log == old app.log
+      and app.phase is not :carrying_out(_)
+  }
+
   :key(key, :plain) = event else return false
   if key is :page_up | :page_down and app.phase is not :carrying_out(_) { return false }
 
