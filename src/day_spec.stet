@@ -73,6 +73,13 @@ pub spec fn squabbles_in(events: [Event]) -> [Squabble] {
   })
 }
 
+// The day that one turn leads to, or none if the action is refused.
+pub fn Day.after(self, order: PeckingOrder, action: Action) -> Day? {
+  var next = copy self
+  _ = next.play(order, action) catch _ { return none }
+  next
+}
+
 // She sees a turn from the perch that she sidles to, or else from the one that she was on.
 pub spec fn Day.viewpoint(self, action: Action) -> Perch? {
   if action is :sidle(direction) { @sidle_target(direction) } else { @you }

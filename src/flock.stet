@@ -183,3 +183,25 @@ pub fn PeckingOrder.squabble(self, perches: [Perch], challenger: Bird, holder: B
   challenger_won = @beats(attack, defense)
   Squabble { perch, outcome: Outcome { challenger: attack, holder: defense, challenger_won } }
 }
+
+// A guess with the true ladder and mates decides each squabble as the truth does, in whatever order
+// it lists the pairs.
+pub proof fn a_right_guess_decides_alike(
+  guess: PeckingOrder,
+  truth: PeckingOrder,
+  perches: [Perch],
+  challenger: Bird,
+  holder: Bird,
+) {
+  require truth.is_for_flock_of(perches.size) and guess.ladder == truth.ladder
+  require every bird: Bird {
+    every other: Bird { guess.are_mates(bird, other) == truth.are_mates(bird, other) }
+  }
+
+  claim every at: Perch {
+    ruling(guess, perches, challenger, holder, at) == ruling(truth, perches, challenger, holder, at)
+  }
+
+  prove guess.mate(challenger) == truth.mate(challenger)
+  prove guess.mate(holder) == truth.mate(holder)
+}

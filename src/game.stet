@@ -56,6 +56,7 @@ pub fn Game.play(edit self, action: Action) -> Turn {
 
   // No other turn is played, and the flock is left as this one says.
   claim Day.play.calls.size == 1
+  claim if succeeds { (old @day).after(@secret.order, action) == @day }
   claim if succeeds {
     chain.are_moved_by(old @day.perches, @day.perches, result.hops())
   }

@@ -12,10 +12,29 @@ pub type Rehearsal {
 }
 
 pub fn Rehearsal.new(today: Day, notes: Notebook, steps: [Action]) -> Rehearsal {
+  // It starts from how things stand, and each step is one turn of the real rules, by her guess.
+  claim result.steps == steps
+    and result.days.first() == today
+    and result.days.size <= steps.size + 1
+  claim every done in 1..result.days.size {
+    result.days[done - 1].after(notes.guess(), steps[done - 1]) == result.days[done]
+  }
+
+  // It only stops short at a step that the rules refuse, and it gives their reason.
+  claim match steps.get(result.days.size - 1) {
+    some(step) => result.refusal is not none and result.refusal == result.day().refusal(step)
+    none => result.refusal is none
+  }
+
   guess = notes.guess()
   var imagined = copy today, days: List<Day> = [today], refusal: Refusal? = none
   var counted_on = List<Outcome>()
-  for step in steps {
+  for index, step in steps {
+    invariant days.size == index + 1 and days[index] == imagined and refusal is none
+    invariant every done in 1..days.size {
+      days[done - 1].after(guess, steps[done - 1]) == days[done]
+    }
+
     turn = imagined.play(guess, step) catch reason {
       refusal = reason
       break
