@@ -95,12 +95,22 @@ fn App.aim(edit self, take choices: List<Action>, if_empty: Refusal) {
   }
 }
 
+// The claims use this to say that a typed action and a step of her plan do the same.
+fn game_after(take game: Game, action: Action) -> Game {
+  _ = game.play(action) catch _ { return game }
+  game
+}
+
 pub fn App.play(edit self, action: Action) {
+  claim if old @phase is :playing { identical(@game, game_after(old @game, action)) }
+
   @mode = :watching
   if @phase is :rehearsing { @add_step(action) } else { @take_turn(action) }
 }
 
 fn App.take_turn(edit self, action: Action) {
+  claim identical(@game, game_after(old @game, action))
+
   before = @game.day
   turn = @game.play(action) catch refusal {
     @notice = refusal.message
@@ -151,6 +161,18 @@ pub fn App.remove_last_step(edit self) {
 pub fn App.clear_plan(edit self) { @plan = [] }
 
 pub fn App.carry_out(edit self) {
+  // An empty plan or a marked step is refused. Any other starts on the rehearsal that she sees.
+  claim if old @plan.is_empty() or (old self).rehearsal().refusal is not none {
+    identical(self, App { ..old self, notice: @notice })
+  } else {
+    App.take_next_step.calls.size == 1
+  }
+
+  claim before App.take_next_step(app) {
+    app.phase == :carrying_out(Attempt { rehearsed: (old self).rehearsal() })
+      and identical(app.game, old @game)
+  }
+
   rehearsed = @rehearsal()
   if @plan.is_empty() {
     @notice = no_steps
@@ -165,6 +187,16 @@ pub fn App.carry_out(edit self) {
 pub fn App.is_between_steps(self) -> Bool { @phase is :carrying_out(_) and @mode is :watching }
 
 pub fn App.take_next_step(edit self) {
+  // It plays only the plan's next step, as typing it would, and only if all has gone as rehearsed.
+  claim if old @phase is :carrying_out(current)
+      and current.progress(old @game.day) is :next_step(step) {
+    advanced = Attempt { ..current, steps_done: current.steps_done + 1 }
+    identical(@game, game_after(old @game, step))
+      and (@phase is :playing or @phase == :carrying_out(advanced))
+  } else {
+    identical(@game, old @game)
+  }
+
   :carrying_out(current) = @phase else return
   if current.progress(@game.day) is :next_step(step) {
     @phase = :carrying_out(Attempt { ..current, steps_done: current.steps_done + 1 })
@@ -176,6 +208,15 @@ pub fn App.take_next_step(edit self) {
 
 // A plan only ends once its latest step has been shown.
 fn App.finish_showing(edit self) {
+  // It ends at a difference or after its last step, and is only emptied if nothing differs.
+  claim if old @phase is :carrying_out(current) {
+    match current.progress(@game.day) {
+      :next_step(_) => @phase == old @phase and @plan == old @plan
+      :went_differently => @phase is :playing and @plan == old @plan
+      :finished => @phase is :playing and @plan.is_empty()
+    }
+  }
+
   @mode = :watching
   :carrying_out(current) = @phase else return
   match current.progress(@game.day) {
