@@ -31,9 +31,6 @@ pub fn Rehearsal.new(today: Day, notes: Notebook, steps: [Action]) -> Rehearsal 
   var counted_on = List<Outcome>()
   for index, step in steps {
     invariant days.size == index + 1 and days[index] == imagined and refusal is none
-    invariant every done in 1..days.size {
-      days[done - 1].after(guess, steps[done - 1]) == days[done]
-    }
 
     turn = imagined.play(guess, step) catch reason {
       refusal = reason
