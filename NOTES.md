@@ -1,7 +1,7 @@
 # Notes
 
 ## Open questions
-None.
+- Are "Cal v Bix" and "Bix v Cal" one result? Witnessing a clear win settles both, so here a rehearsal lists only the first. The forecast of a single trick still lists both. The alternative is to make the two lists agree, either way.
 
 ## Rules that must always hold
 1. A squabble is decided by the birds' ranks and by their mates within reach, and never by luck.

@@ -38,6 +38,12 @@ pub fn show(width: Size) {
         + "what it would do if that order were right.",
     )
     topic(
+      "Rehearsing",
+      "Press p to try out a whole plan with the usual keys, at no cost. "
+        + "Then u undoes a step, x clears them all, and p or Esc leaves. "
+        + "Press g to carry it out, as far as the first surprise.",
+    )
+    topic(
       "Roosting",
       "Out of tricks or daylight? Tomorrow the flock is back where it began, and you keep "
         + "your notes.",

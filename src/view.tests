@@ -183,6 +183,7 @@ test "the rules fit on the screen, and reading them takes no time" {
   var player = Player.new(1)
   screen = player.press("?")
   expect screen.contains("You lose every argument") and screen.contains("you keep your notes.")
+  expect screen.contains(each("Press p to try", "u undoes", "x clears", "g to carry it out"))
   expect player.press(" ").contains("60 turns to dusk")
 }
 
