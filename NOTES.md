@@ -1,7 +1,7 @@
 # Notes
 
 ## Open questions
-- Are "Cal v Bix" and "Bix v Cal" one result? Witnessing a clear win settles both, so here a rehearsal lists only the first. The forecast of a single trick still lists both. The alternative is to make the two lists agree, either way.
+- Should a turn that she takes back leave its results in her notebook? Here it does, with any mates that they show, since she witnessed them (rule 4). So rule 12 covers the day and not the notebook, and she can try a trick, learn from it and take it back for nothing. The alternative is to erase them, which needs an exception to rule 4.
 
 ## Rules that must always hold
 1. A squabble is decided by the birds' ranks and by their mates within reach, and never by luck.
@@ -14,6 +14,8 @@
 8. Until I press `g`, rehearsing changes nothing but my plan and my ladder: no turn, trick, bird, note, event of the day or nut.
 9. A rehearsal depends only on what I can see, my notebook and my steps. If my guess is the true order, mates included, every step goes as rehearsed.
 10. Carrying out a plan leaves the game just as typing those steps would, and never goes past one that turned out differently.
+11. Taking back a turn and then doing the same thing again leaves the day just as it was before I pressed `u`.
+12. However I play and take back, today stands just as if I had played only the turns that I kept.
 
 ## Other rules
 - Each tree has one nut, on a twig that bears only the smallest macaw. A chain leaves it to her by moving the birds that watch it, who then stop to preen.
@@ -33,6 +35,13 @@
 - Once she has scrolled the day's events back, they stay there as she sidles or waits.
 - After tree 4,294,967,295 comes tree 1.
 - A forecast says "Nobody would be left watching the nut!" only if, by her guess, sidles, waits and cracks alone could then open it today. If nobody would be watching but they couldn't, it says "Nobody would be watching, but not for long enough."
+- A forecast or a rehearsal lists each unseen result once. "Cal v Bix" and a later "Bix v Cal" are one result if the first is a clear win. If it could be a tie, both are listed.
+
+### Taking back a turn
+- In the tree, outside a rehearsal, `u` at once puts back her perch, each bird's perch and preening, her tricks, her cracks, the turns to dusk and the day's events. It doesn't touch her notebook, her ladder or her plan.
+- It says "You take back a turn." until her next key. As with any notice, PgUp and PgDn don't count.
+- It works at dusk. At this morning's dawn it's refused with "There's nothing to take back.", and once the nut is open with "The nut is already yours."
+- Each step of a plan that she carried out is a turn of its own. Taking one back doesn't return it to an emptied plan.
 
 ### Rehearsing
 - A rehearsal starts from how things stand, unless the day is over. All the day's rules apply, and squabbles go by her ladder and the mates that she has seen. She can't roost in one.
@@ -40,7 +49,7 @@
 - `p` leaves a rehearsal even from an aim or the notebook, where Esc only closes those. `u`, `x` and `g` do nothing there.
 - The plan is played afresh at each `p`, and whenever she sorts her ladder. A step that can't be done is marked with the reason, and the rehearsal stands just before it. It and the later steps are kept until a new step replaces them, and `u` still removes the last of them.
 - A step after the nut has opened can't be done. The rehearsal still tells of the win, and counts the steps up to it.
-- A rehearsal lists the results that its tricks count on and that she hasn't witnessed, up to any marked step. Each is listed once, whichever bird starts it, as in the notebook.
+- A rehearsal lists the results that its tricks count on and that she hasn't witnessed, up to any marked step.
 - The plan survives leaving and roosting. A new tree starts without one.
 
 ### Carrying out a plan
