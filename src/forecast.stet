@@ -17,12 +17,11 @@ pub data Forecast {
 pub fn Forecast.new(today: Day, notes: Notebook, trick: Action) -> Forecast {
   var imagined = copy today
   turn = imagined.play(notes.guess(), trick) catch _ { panic("only a possible trick is aimed") }
-  outcomes = Set.of(turn.squabbles().map(squabble => squabble.outcome)).keys()
   Forecast {
     trick,
     hops: turn.hops(),
     watchers: imagined.watchers(),
     frees_nut: solver.can_dash_for_nut(imagined, notes.guess()),
-    unseen: outcomes.filter(outcome => not notes.results.any(seen => seen.implies(outcome))),
+    unseen: notes.unwitnessed(turn.squabbles().map(squabble => squabble.outcome)),
   }
 }

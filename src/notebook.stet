@@ -64,6 +64,16 @@ pub fn Notebook.guess(self) -> PeckingOrder {
   PeckingOrder { ladder: @ladder, pairs }
 }
 
+// Returns the outcomes that her notes don't settle. Each is listed once, whichever bird started it.
+pub fn Notebook.unwitnessed(self, outcomes: [Outcome]) -> List<Outcome> {
+  var covered = copy @results
+  for outcome in outcomes {
+    if not covered.any(known => known.implies(outcome)) { covered.push(outcome) }
+  }
+
+  covered.split_off(@results.size)
+}
+
 // Returns the results that would have gone the other way if her guess were right.
 pub fn Notebook.misfits(self) -> List<Outcome> {
   guess = @guess()

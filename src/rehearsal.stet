@@ -43,17 +43,7 @@ pub fn Rehearsal.new(today: Day, notes: Notebook, steps: [Action]) -> Rehearsal 
     }
   }
 
-  Rehearsal { steps, days, refusal, unseen: unwitnessed(counted_on, notes) }
-}
-
-// A result is listed once, whichever bird started it.
-fn unwitnessed(outcomes: [Outcome], notes: Notebook) -> List<Outcome> {
-  var covered = copy notes.results
-  for outcome in outcomes {
-    if not covered.any(known => known.implies(outcome)) { covered.push(outcome) }
-  }
-
-  covered.split_off(notes.results.size)
+  Rehearsal { steps, days, refusal, unseen: notes.unwitnessed(counted_on) }
 }
 
 pub fn Rehearsal.steps_done(self) -> Size { @days.size - 1 }
