@@ -34,7 +34,8 @@ pub type App {
   pub readonly phase: Phase = :playing,
   pub readonly plan: List<Action> = [],
   pub readonly log: List<Phrase> = [],  // what has happened today
-  pub notice: Text = "",                // why the last key did nothing, or her plan stopped
+  turn_starts: List<Size> = [],         // where each of today's turns begins in the log
+  pub notice: Text = "",                // what came of the last key, or why her plan stopped
 }
   // Until she wins, she stays in her tree and keeps her notes.
   claim every method {
@@ -59,6 +60,7 @@ pub fn App.new(take game: Game) -> App {
 }
 
 fn App.greet_dawn(edit self) {
+  @turn_starts = []
   @log = [say("Dawn. The best nut in the tree hangs from a twig that only you can land on.")]
   @log.push(say(story.advice(puzzle.stage_of(@game.tree_number))))
   if @game.hint() is some(trick) {
@@ -117,8 +119,23 @@ fn App.take_turn(edit self, action: Action) {
     return
   }
 
+  @turn_starts.push(@log.size)
   for event in turn.events { @log.push(story.tell(@game.day.tree, turn.seen_from, event)) }
   if action.is_trick() { @mode = :replaying(Replay.new(before, turn)) }
+}
+
+pub fn App.undo(edit self) {
+  if @phase is :rehearsing { @remove_last_step() } else { @take_back_turn() }
+}
+
+fn App.take_back_turn(edit self) {
+  @game.take_back() catch refusal {
+    @notice = refusal.message
+    return
+  }
+
+  @log.truncate(@turn_starts.pop() else panic("each turn has its start in the log"))
+  @notice = "You take back a turn."
 }
 
 pub fn App.advance_replay(edit self) {
@@ -154,7 +171,7 @@ fn App.add_step(edit self, step: Action) {
   }
 }
 
-pub fn App.remove_last_step(edit self) {
+fn App.remove_last_step(edit self) {
   if @plan.pop() is none { @notice = no_steps }
 }
 

@@ -15,6 +15,7 @@ pub type Game {
   pub readonly tree_number: TreeNumber,
   pub readonly day_number: Int = 1,
   pub readonly day: Day,
+  pub readonly earlier: List<Day> = [],  // how today stood before each of its turns
   pub readonly notebook: Notebook,
 }
   // No note is ever false of this flock.
@@ -31,6 +32,7 @@ pub spec fn Game.differs_only_in_ladder(self, other: Game) -> Bool {
   identical(@secret, other.secret)
     and (@seed, @tree_number, @day_number) == (other.seed, other.tree_number, other.day_number)
     and @day == other.day
+    and @earlier == other.earlier
     and @notebook.results == other.notebook.results
 }
 
@@ -74,9 +76,22 @@ pub fn Game.play(edit self, action: Action) -> Turn {
   // Only she sorts her ladder.
   claim @notebook.ladder == old @notebook.ladder
 
+  before = @day
   turn = @day.play(@secret.order, action)
+  @earlier.push(before)
   @notebook.record(turn)
   turn
+}
+
+pub table TakeBackRefusal | message: Str {
+  at_dawn                 | "There's nothing to take back."
+  nut_open                | "The nut is already yours."
+}
+
+// She has still witnessed the turn's squabbles, so they stay in her notebook.
+pub fn Game.take_back(edit self) {
+  if @day.is_won() { fail TakeBackRefusal.nut_open }
+  @day = @earlier.pop() else fail TakeBackRefusal.at_dawn
 }
 
 // Every morning finds the flock on the same perches, so the notebook is still good.
@@ -84,6 +99,7 @@ pub fn Game.start_next_day(edit self) {
   claim identical(@day, @secret.dawn)
 
   @day = @secret.dawn
+  @earlier = []
   @day_number += 1
 }
 

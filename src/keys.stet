@@ -46,6 +46,7 @@ fn handle_in_tree(edit app: App, key: Key) {
     :char('?') => app.mode = :reading_rules
     :char('p') => app.start_rehearsal()
     :char('r') => app.move_on()
+    :char('u') => app.undo()
     :char(' ') | :char('.') => app.play(:wait)
     :char('c') => app.aim_crowd()
     :char('d') => app.aim_scrap()
@@ -57,7 +58,6 @@ fn handle_in_tree(edit app: App, key: Key) {
 fn handle_rehearsing(edit app: App, key: Key) {
   match key {
     :char('p') | :escape => app.end_rehearsal()
-    :char('u') => app.remove_last_step()
     :char('x') => app.clear_plan()
     :char('g') => app.carry_out()
     else => handle_in_tree(edit app, key)
