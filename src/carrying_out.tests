@@ -1,20 +1,9 @@
 // Compares carrying out a random plan with typing its steps, one at a time.
 import random
 import ./day { Action, Day }
-import ./ink
 import ./players { Player }
-import ./story
 import ./tree { Perch }
 import ./two_flocks
-
-fn type_step(edit player: Player, step: Action) {
-  if step.is_trick() {
-    _ = player.play_trick(ink.plain(story.action(player.app.game.day.tree, step)))
-    if player.app.mode is :replaying(_) { _ = player.press(" ") }
-  } else {
-    _ = player.press(two_flocks.key_for(step))
-  }
-}
 
 fn positions(today: Day) -> (Perch, List<(Perch, Size)>) {
   (today.you, today.birds().map(bird => (today.perches[bird], today.preening_left(bird))))
@@ -25,7 +14,7 @@ fn type_until_surprised(edit player: Player, steps: [Action]) -> Int? {
   guess = player.app.game.notebook.guess()
   var imagined = copy player.app.game.day
   for index, step in steps {
-    type_step(edit player, step)
+    player.type_action(step)
     _ = imagined.play(guess, step)
     if positions(player.app.game.day) != positions(imagined) { return index + 1 }
   }
@@ -48,7 +37,7 @@ test "rehearsing changes nothing, and g does what typing would, up to the first 
       two_flocks.random_outing(typist.app.game.day, typist.app.game.notebook.guess(), edit rng)
     steps = outing[..rng.between(1, outing.size)]
     _ = planner.press("px")
-    for step in steps { type_step(edit planner, step) }
+    for step in steps { planner.type_action(step) }
     expect planner.app.plan == steps
     expect planner.app.game == typist.app.game and planner.app.log == typist.app.log
 

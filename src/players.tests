@@ -2,10 +2,14 @@
 import extra/term_ui as ui
 import ./app { App }
 import ./attempt
+import ./day { Action }
 import ./flock
 import ./game { Game }
+import ./ink
 import ./puzzle { TreeNumber }
+import ./story
 import ./tree
+import ./two_flocks
 import ./view
 
 pub data Player { app: App, session: ui.Session }
@@ -53,6 +57,16 @@ pub fn Player.aim(edit self, trick: Str) -> Text {
 pub fn Player.play_trick(edit self, trick: Str) -> Text {
   _ = @aim(trick)
   @press("\r")
+}
+
+// Plays an action by its keys, and skips any chain.
+pub fn Player.type_action(edit self, action: Action) {
+  if action.is_trick() {
+    _ = @play_trick(ink.plain(story.action(@app.game.day.tree, action)))
+    if @app.mode is :replaying(_) { _ = @press(" ") }
+  } else {
+    _ = @press(two_flocks.key_for(action))
+  }
 }
 
 // Returns the number of the perch on which each is shown. `names` is as in "you Ada Bix".

@@ -1,7 +1,11 @@
 // Taking back a real turn, by the keys and the screens.
+import random
+import ./day { Action }
 import ./ink
 import ./players { Player }
+import ./puzzle
 import ./replay
+import ./two_flocks
 
 const taken_back = "You take back a turn."
 const at_dawn = "There's nothing to take back."
@@ -155,5 +159,66 @@ test "events that she has scrolled back are still shown once later ones are take
   expect player.press("\x1b[5~") != unscrolled.press("")
   for typed in ["u".repeat(each(20, 40)), ".".repeat(15)] {
     expect player.press(typed) == unscrolled.press(typed)
+  }
+}
+
+fn expect_same_day(one: Player, other: Player) {
+  expect one.app.game.day == other.app.game.day and one.app.log == other.app.log
+}
+
+test "however she plays and takes back, the day is as if she had played only the turns she kept" {
+  set_time_limit(240s)
+  number = each(1..=5)
+  truth = puzzle.generate(1, number).order
+  var player = Player.new(number), careful = Player.new(number), rng = random.new(0)
+  var tricks_taken_back = 0
+  for _ in 0..5 {
+    dawn = copy careful.app
+    var kept = List<Action>()
+    for _ in 0..12 {
+      outing = two_flocks.random_outing(player.app.game.day, truth, edit rng)
+      for action in outing { player.type_action(action) }
+      kept += outing
+
+      notes = player.app.game.notebook
+      for _ in 0..rng.below(14) {
+        _ = player.press("u")
+        if kept.pop() is some(action) and action.is_trick() { tricks_taken_back += 1 }
+      }
+
+      careful.app = dawn
+      for action in kept { careful.app.play(action) }
+      expect_same_day(player, careful)
+      expect player.app.game.notebook == notes
+    }
+
+    _ = player.press("r")
+    careful.app.move_on()
+    expect_same_day(player, careful)
+  }
+
+  expect tricks_taken_back > 0
+}
+
+test "taking back a turn and doing it again leaves the whole game as it was" {
+  set_time_limit(240s)
+  number = each(1..=5)
+  secret = puzzle.generate(1, number)
+  var player = Player.new(number), rng = random.new(0)
+  var outings: List<List<Action>> = [secret.solution[..secret.solution.size - 1]]
+  for _ in 0..20 {
+    outings.push(two_flocks.random_outing(secret.dawn, secret.order, edit rng))
+  }
+
+  for outing in outings {
+    for action in outing {
+      player.type_action(action)
+      (before, screen) = (copy player.app, player.press(""))
+      expect player.press("u").contains(taken_back)
+      player.type_action(action)
+      expect player.app == before and player.press("") == screen
+    }
+
+    _ = player.press("r")
   }
 }

@@ -171,6 +171,9 @@ pub fn expect_same_screens(one: Game, other: Game, actions: [Action]) {
   expect twins.one.app.game.day.turn == actions.size
   twins.browse()
 
+  var undone = copy twins
+  for _ in 0..=actions.size { undone.press("u") }
+
   // She roosts just twice, since the toucan's hint on the fourth day is meant to tell.
   for key in ["r", "r", "e"] { twins.press(key) }
 }
