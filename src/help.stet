@@ -37,6 +37,7 @@ pub fn show(width: Size) {
       "Sort the birds until your order fits what you saw. As you aim a trick, you're shown "
         + "what it would do if that order were right.",
     )
+    topic("Slips", "Press u to take back a turn, as far as dawn. It costs nothing.")
     topic(
       "Rehearsing",
       "Press p to try out a whole plan with the usual keys, at no cost. "

@@ -100,6 +100,7 @@ pub fn hints(app: App) -> List<(Text, Text)> {
     :watching if app.game.day.is_won() => [("r", "fly to the next tree"), ("q", "quit")]
     :watching if app.game.day.is_over() => [
       ("r", "roost until tomorrow"),
+      ("u", "undo"),
       ("n", "notes"),
       ("q", "quit"),
     ]
@@ -108,11 +109,12 @@ pub fn hints(app: App) -> List<(Text, Text)> {
       (".", "wait"),
       ("c", "crowd"),
       ("d", "drop"),
-      ("e", "crack"),
+      ("e", "eat"),
+      ("u", "undo"),
       ("n", "notes"),
-      ("p", "rehearse"),
+      ("p", "plan"),
       ("r", "roost"),
-      ("?", "rules"),
+      ("?", "help"),
       ("q", "quit"),
     ]
     :reading_rules => [("space", "play"), ("q", "quit")]

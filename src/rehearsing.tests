@@ -154,7 +154,7 @@ test "the plan is played from how things stand, and lasts until she leaves the t
 
 test "the hints teach the keys of a rehearsal, and fit on the screen" {
   var player = Player.new()
-  expect player.press("").contains("p rehearse r roost ? rules q quit")
+  expect player.press("").contains("p plan r roost ? help q quit")
   expect player.press("p").contains("u undo x clear g carry out n notes p leave PgUp PgDn scroll")
 }
 

@@ -1,6 +1,6 @@
 // Types into the built program, PROGRAM, on a terminal of its own, and checks what it draws.
 // It wins one tree, with a plan for the last steps, carries out the longest plan in the next tree,
-// and quits.
+// takes all of that back, and quits.
 import exec
 import net
 import tasks
@@ -37,6 +37,9 @@ fn main() {
   wait_for(terminal, edit screen, "60. wait")
   terminal.add("gz".bytes)
   wait_for(terminal, edit screen, "Dusk. You go hungry")
+  terminal.add("u".repeat(61).bytes)
+  wait_for(terminal, edit screen, "There's nothing to take back.")
+  wait_for(terminal, edit screen, "60 turns to dusk")
   terminal.add("q".bytes)
 
   // Read to the end, since it can't end while the terminal's buffer is full.
