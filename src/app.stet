@@ -49,6 +49,7 @@ pub type App {
     if old @phase is :rehearsing {
       @game.differs_only_in_ladder(old @game)
         and @log == old @log
+        and @turn_starts == old @turn_starts
         and @phase is not :carrying_out(_)
     }
   }
@@ -136,6 +137,24 @@ fn App.take_back_turn(edit self) {
 
   @log.truncate(@turn_starts.pop() else panic("each turn has its start in the log"))
   @notice = "You take back a turn."
+}
+
+// Nothing calls this. It states that `undo` reverses any real turn but the one that opens the nut.
+pub fn undo_reverses_a_turn(before: App, action: Action) -> Bool {
+  claim result
+
+  if before.phase is not :playing or before.game.day.refusal(action) is not none { return true }
+
+  var app = copy before
+  app.play(action)
+  played = copy app
+  app.undo()
+
+  expected = if played.game.day.is_won() { played } else { before }
+  (app.game.day, app.game.kept) == (expected.game.day, expected.game.kept)
+    and (app.log, app.turn_starts) == (expected.log, expected.turn_starts)
+    and app.game.notebook == played.game.notebook
+    and app.plan == before.plan
 }
 
 pub fn App.advance_replay(edit self) {

@@ -9,13 +9,16 @@ import ./solver
 
 const first_day_with_hint = 4
 
+// A turn that she has played today, and not taken back. Only the claims read its action.
+pub data KeptTurn { before: Day, action: Action }
+
 pub type Game {
   secret: Puzzle,
   pub readonly seed: u32,
   pub readonly tree_number: TreeNumber,
   pub readonly day_number: Int = 1,
   pub readonly day: Day,
-  pub readonly earlier: List<Day> = [],  // how today stood before each of its turns
+  pub readonly kept: List<KeptTurn> = [],
   pub readonly notebook: Notebook,
 }
   // No note is ever false of this flock.
@@ -27,18 +30,27 @@ pub type Game {
   claim every method { identical(@secret, old @secret) }
   // Any turn that she starts on the twig is a quiet one.
   claim if @day.you == @day.tree.twig and @day.cracks < 3 { not @day.is_nut_watched() }
+  claim every turn in @kept {
+    if turn.before.you == turn.before.tree.twig { not turn.before.is_nut_watched() }
+  }
+  // Today is what the turns that she kept lead to, one after another from dawn.
+  claim (@kept.first()?.before else @day) == @secret.dawn
+  claim every index, turn in @kept {
+    turn.before.after(@secret.order, turn.action) == (@kept.get(index + 1)?.before else @day)
+  }
 
 pub spec fn Game.differs_only_in_ladder(self, other: Game) -> Bool {
   identical(@secret, other.secret)
     and (@seed, @tree_number, @day_number) == (other.seed, other.tree_number, other.day_number)
     and @day == other.day
-    and @earlier == other.earlier
+    and @kept == other.kept
     and @notebook.results == other.notebook.results
 }
 
 pub fn Game.new(seed: u32, tree_number: TreeNumber) -> Game {
   claim result.notebook.results.is_empty()
   claim identical(result.day, result.secret.dawn)
+  claim result.kept.is_empty()
   claim solver.is_winning(result.day, result.secret.order, result.secret.solution)
 
   // Her first ladder is in the order of the names, whatever the ranks are.
@@ -59,6 +71,7 @@ pub fn Game.play(edit self, action: Action) -> Turn {
   // No other turn is played, and the flock is left as this one says.
   claim Day.play.calls.size == 1
   claim if succeeds { (old @day).after(@secret.order, action) == @day }
+  claim if succeeds { @kept == old @kept + [KeptTurn { before: old @day, action }] }
   claim if succeeds {
     chain.are_moved_by(old @day.perches, @day.perches, result.hops())
   }
@@ -78,7 +91,7 @@ pub fn Game.play(edit self, action: Action) -> Turn {
 
   before = @day
   turn = @day.play(@secret.order, action)
-  @earlier.push(before)
+  @kept.push(KeptTurn { before, action })
   @notebook.record(turn)
   turn
 }
@@ -90,16 +103,32 @@ pub table TakeBackRefusal | message: Str {
 
 // She has still witnessed the turn's squabbles, so they stay in her notebook.
 pub fn Game.take_back(edit self) {
+  claim fails == ((old @day).is_won() or old @kept.is_empty())
+  claim if fails { identical(self, old self) }
+
+  // It drops her last turn, and doing the same again would bring back the day that she left.
+  claim if succeeds {
+    (old @kept).last() is some(last)
+      and @kept + [last] == old @kept
+      and @day == last.before
+      and @day.after(@secret.order, last.action) == old @day
+  }
+
+  // It never costs her a note, or undoes a roost or a flight.
+  claim identical(self, Game { ..old self, day: @day, kept: @kept })
+
   if @day.is_won() { fail TakeBackRefusal.nut_open }
-  @day = @earlier.pop() else fail TakeBackRefusal.at_dawn
+  turn = @kept.pop() else fail TakeBackRefusal.at_dawn
+  @day = turn.before
 }
 
 // Every morning finds the flock on the same perches, so the notebook is still good.
 pub fn Game.start_next_day(edit self) {
   claim identical(@day, @secret.dawn)
+  claim @kept.is_empty()
 
   @day = @secret.dawn
-  @earlier = []
+  @kept = []
   @day_number += 1
 }
 
