@@ -107,6 +107,15 @@ fn game_after(take game: Game, action: Action) -> Game {
 pub fn App.play(edit self, action: Action) {
   claim if old @phase is :playing { identical(@game, game_after(old @game, action)) }
 
+  // A real turn only adds to the log, and marks where it began.
+  claim if old @phase is :playing and (old @game.day).refusal(action) is none {
+    @log.first_items(old @log.size) == old @log
+      and @turn_starts == old @turn_starts + [old @log.size]
+      and @game.kept == old @game.kept + [game.KeptTurn { before: old @game.day, action }]
+      and @phase is :playing
+      and @plan == old @plan
+  }
+
   @mode = :watching
   if @phase is :rehearsing { @add_step(action) } else { @take_turn(action) }
 }
