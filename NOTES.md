@@ -41,6 +41,7 @@
 - In the tree, outside a rehearsal, `u` at once puts back her perch, each bird's perch and preening, her tricks, her cracks, the turns to dusk and the day's events. It doesn't touch her notebook, her ladder or her plan.
 - It says "You take back a turn." until her next key. As with any notice, PgUp and PgDn don't count.
 - It works at dusk. At this morning's dawn it's refused with "There's nothing to take back.", and once the nut is open with "The nut is already yours."
+- A turn that she takes back is no break in a row of cracks, so rule 6 counts the turns that she kept.
 - Each step of a plan that she carried out is a turn of its own. Taking one back doesn't return it to an emptied plan.
 
 ### Rehearsing
