@@ -14,7 +14,7 @@ No bug turned up in the rules or in taking back. Both bugs are in the list of un
 1. **She's told that she hasn't seen a squabble that's in her notebook.**
    - Input: `--seed 1 --tree 1`. Press `j` and `.`. The events end with "Squabble! Dot beat Cal.", and the notebook lists "Dot beat Cal". Press `c`, which aims at Ada.
    - Right answer: Dot v Cal isn't called unseen. She has just witnessed it, with the same challenger and no allies, and the list is of what "she hasn't witnessed" (NOTES.md).
-   - What it did: the forecast says "You haven't seen Dot v Cal." So does a rehearsal of that crowd (Esc, `p`, `c`, Enter), even after she has seen it again. Her ladder has Cal above Dot, so she's sent off to watch when she needs to sort.
+   - What it did: the forecast says "You haven't seen Dot v Cal." So does a rehearsal of that crowd (Esc, `p`, `c`, Enter). Her ladder has Cal above Dot, so she's sent off to watch when she needs to sort.
 2. **A long forecast is cut off at 80 by 24.** This is rare, and it took a search to find one.
    - Input: `--seed 65 --tree 5`. Sort the ladder to Dot, Cal, Gus, Bix, Flo, Hob, Jet, Eko, Ivy, Ada. Press `l` and `k`, wait eight times, and aim a scrap at 18. The ladder "Fits all you've seen".
    - Right answer: she can read the whole list, since a forecast "lists each unseen result once" (NOTES.md), and README.md says that 80 by 24 is enough. With 28 rows, it ends "and Ivy v Ada+Cal."
