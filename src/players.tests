@@ -7,6 +7,7 @@ import ./flock
 import ./game { Game }
 import ./ink
 import ./puzzle { TreeNumber }
+import ./scene
 import ./story
 import ./tree
 import ./two_flocks
@@ -96,6 +97,12 @@ pub fn Player.carry_out(edit self) -> Text {
   _ = @press("g")
   _ = @watch_plan()
   @press("")
+}
+
+// Returns the text between the tree and the hints, as one line and without any scroll bar.
+pub fn below_tree(screen: Str) -> Text {
+  rows = screen.lines()
+  rows[scene.height + 3..rows.size - 1].join(" ").replace("┃", "").words().list().join(" ")
 }
 
 pub fn keys_but_q() -> List<Text> {

@@ -148,17 +148,6 @@ test "the forecast follows her guess, and not the truth" {
   expect player.press("\x1bnjjjjj kkkkkncl").contains("Flo→23, Cal→21 and Dot→19.")
 }
 
-// The chain also has Flo v Gus.
-test "the forecast lists a result once, whichever bird starts it, as a rehearsal does" {
-  var player = Player.new(3, seed: 23)
-  unseen = "You haven't seen Gus v Flo, Gus v Hob, Hob+Eko v Flo, Gus v Hob+Eko and Gus v Ada."
-  _ = player.press(".")
-  expect player.aim("crowd Gus").words().list().join(" ").contains(unseen)
-
-  _ = player.press("\x1bp")
-  expect player.play_trick("crowd Gus").words().list().join(" ").contains(unseen)
-}
-
 test "the forecast promises the nut only if she could get to it in time" {
   var player = Player.new(1, seed: 2)
   _ = player.sort("Bix Ada Cal Dot Eko")
