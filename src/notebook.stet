@@ -1,4 +1,6 @@
 // What the player has witnessed, and the pecking order that she has penciled in from it.
+part notebook_spec
+
 import ./day { Turn }
 import ./flock { Bird, Outcome, PeckingOrder }
 
@@ -66,6 +68,13 @@ pub fn Notebook.guess(self) -> PeckingOrder {
 
 // Returns the outcomes that her notes don't settle. Each is listed once, whichever bird started it.
 pub fn Notebook.unwitnessed(self, outcomes: [Outcome]) -> List<Outcome> {
+  // Nothing that she has seen is called unseen.
+  claim every outcome in result { not is_seen_in(@results, outcome) }
+  claim has_no_repeats(result)
+
+  // A result is only left off if a note agrees with it, or it's a repeat.
+  claim every outcome in outcomes { is_borne_out_by(@results + result, outcome) }
+
   var covered = copy @results
   for outcome in outcomes {
     if not covered.any(known => known.implies(outcome)) { covered.push(outcome) }
