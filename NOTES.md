@@ -16,6 +16,7 @@
 10. Carrying out a plan leaves the game just as typing those steps would, and never goes past one that turned out differently.
 11. Taking back a turn and then doing the same thing again leaves the day just as it was before I pressed `u`.
 12. However I play and take back, today stands just as if I had played only the turns that I kept.
+13. A squabble that my trick counts on is left off both lists, the contradicted and the unseen, only if a note agrees with it or it's a repeat. Nothing that I've seen is called unseen.
 
 ## Other rules
 - Each tree has one nut, on a twig that bears only the smallest macaw. A chain leaves it to her by moving the birds that watch it, who then stop to preen.
@@ -35,7 +36,9 @@
 - Once she has scrolled the day's events back, they stay there as she sidles or waits.
 - After tree 4,294,967,295 comes tree 1.
 - A forecast says "Nobody would be left watching the nut!" only if, by her guess, sidles, waits and cracks alone could then open it today. If nobody would be watching but they couldn't, it says "Nobody would be watching, but not for long enough."
-- A forecast or a rehearsal lists each unseen result once. "Cal v Bix" and a later "Bix v Cal" are one result if the first is a clear win. If it could be a tie, both are listed.
+- In a forecast or a rehearsal, a squabble counts as seen if a note has the same two sides, and either the same side challenged or the note says "beat". A pair is the same side whichever mate leads it.
+- Seen squabbles that her guess gets wrong are listed as in "You saw Dot v Cal go the other way.", just above the unseen ones. Each list is in the order in which they'd happen, and an empty list isn't shown.
+- The two lists have each result once between them. "Cal v Bix" and a later "Bix v Cal" are one result if, by her guess, the first is a clear win. If it could be a tie, both are listed.
 
 ### Taking back a turn
 - In the tree, outside a rehearsal, `u` at once puts back her perch, each bird's perch and preening, her tricks, her cracks, the turns to dusk and the day's events. It doesn't touch her notebook, her ladder or her plan.
@@ -50,7 +53,7 @@
 - `p` leaves a rehearsal even from an aim or the notebook, where Esc only closes those. `u`, `x` and `g` do nothing there.
 - The plan is played afresh at each `p`, and whenever she sorts her ladder. A step that can't be done is marked with the reason, and the rehearsal stands just before it. It and the later steps are kept until a new step replaces them, and `u` still removes the last of them.
 - A step after the nut has opened can't be done. The rehearsal still tells of the win, and counts the steps up to it.
-- A rehearsal lists the results that its tricks count on and that she hasn't witnessed, up to any marked step.
+- A rehearsal's lists of contradicted and unseen results cover its tricks up to any marked step.
 - The plan survives leaving and roosting. A new tree starts without one.
 
 ### Carrying out a plan

@@ -54,6 +54,11 @@ pub spec fn PeckingOrder.is_for_flock_of(self, count: Int) -> Bool {
 // One side of a squabble: a bird, and its mate if that backed it up.
 pub data Side { bird: Bird, ally: Bird? = none }
 
+// A pair is the same side whichever mate leads it.
+fn Side.is_same_as(self, other: Side) -> Bool {
+  self == other or (@ally == other.bird and other.ally == @bird)
+}
+
 // This is all that an onlooker learns from a squabble.
 pub data Outcome { challenger: Side, holder: Side, challenger_won: Bool }
 
@@ -72,9 +77,16 @@ pub fn Outcome.may_be_tie(self) -> Bool {
   not @challenger_won and (@challenger.ally is not none or @holder.ally is not none)
 }
 
-// A clear win would go the same way if the other side had started it.
+// This result shows who wins the other's squabble. A clear win would go the same way if the other
+// side had started it.
+pub fn Outcome.settles(self, other: Outcome) -> Bool {
+  is_same = @challenger.is_same_as(other.challenger) and @holder.is_same_as(other.holder)
+  is_reversed = @challenger.is_same_as(other.holder) and @holder.is_same_as(other.challenger)
+  is_same or (is_reversed and not @may_be_tie())
+}
+
 pub fn Outcome.implies(self, other: Outcome) -> Bool {
-  self == other or (not @may_be_tie() and @winner() == other.winner() and @loser() == other.loser())
+  @settles(other) and @winner().is_same_as(other.winner())
 }
 
 fn PeckingOrder.strength(self, side: Side) -> Int {

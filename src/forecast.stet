@@ -2,16 +2,16 @@
 // can't give it away.
 import ./chain { Hop }
 import ./day { Action, Day }
-import ./flock { Bird, Outcome }
-import ./notebook { Notebook }
+import ./flock { Bird }
+import ./notebook { Doubts, Notebook }
 import ./solver
 
 pub data Forecast {
   trick: Action,
   hops: List<Hop>,
-  watchers: List<Bird>,   // who would still be watching the nut
-  frees_nut: Bool,        // She could then open it today, with no other trick.
-  unseen: List<Outcome>,  // the results that it counts on, and that she hasn't witnessed
+  watchers: List<Bird>,  // who would still be watching the nut
+  frees_nut: Bool,       // She could then open it today, with no other trick.
+  doubts: Doubts,
 }
 
 pub fn Forecast.new(today: Day, notes: Notebook, trick: Action) -> Forecast {
@@ -22,6 +22,6 @@ pub fn Forecast.new(today: Day, notes: Notebook, trick: Action) -> Forecast {
     hops: turn.hops(),
     watchers: imagined.watchers(),
     frees_nut: solver.can_dash_for_nut(imagined, notes.guess()),
-    unseen: notes.unwitnessed(turn.squabbles().map(squabble => squabble.outcome)),
+    doubts: notes.doubts(turn.squabbles().map(squabble => squabble.outcome)),
   }
 }

@@ -1,5 +1,5 @@
 import ./fixtures { ada, bix, cal, dot, plain_order, sample_day }
-import ./flock { Bird, PeckingOrder, Side }
+import ./flock { Bird, Outcome, PeckingOrder, Side }
 import ./puzzle
 import ./tree { Direction }
 
@@ -7,7 +7,7 @@ test "a right guess foretells the chain" {
   var today = sample_day([8, 19, 20, 22], you: 14)
   expected = Forecast.new(today, Notebook.new([ada, bix, cal, dot]), :crowd(ada))
   expect expected.hops == today.play(plain_order(), :crowd(ada)).hops()
-  expect expected.watchers.is_empty() and expected.unseen.size == 3
+  expect expected.watchers.is_empty() and expected.doubts.unseen.size == 3
 }
 
 test "a wrong guess foretells another" {
@@ -18,7 +18,7 @@ test "a wrong guess foretells another" {
 test "what she has witnessed is no longer a guess" {
   var today = sample_day([8, 19, 20, 22], you: 14), notes = Notebook.new([ada, bix, cal, dot])
   for _ in 0..3 { notes.record(today.play(plain_order(), :wait)) }
-  expect Forecast.new(today, notes, :crowd(ada)).unseen.is_empty()
+  expect Forecast.new(today, notes, :crowd(ada)).doubts.unseen.is_empty()
 }
 
 // Cal gives way to Eko before each of its two hops.
@@ -30,7 +30,8 @@ test "a result that a chain counts on twice is listed once" {
   notes.record(day.Turn { events: [:bickered(backed)], seen_from: backed.perch })
 
   loss = order.squabble(today.perches, cal, eko)
-  expect Forecast.new(today, notes, :crowd(cal)).unseen.count(outcome => outcome == loss.outcome)
+  expect Forecast.new(today, notes, :crowd(cal)).doubts.unseen
+      .count(outcome => outcome == loss.outcome)
     == 1
   expect today.play(order, :crowd(cal)).squabbles().count(squabble => squabble == loss) == 2
 }

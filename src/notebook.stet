@@ -66,21 +66,45 @@ pub fn Notebook.guess(self) -> PeckingOrder {
   PeckingOrder { ladder: @ladder, pairs }
 }
 
-// Returns the outcomes that her notes don't settle. Each is listed once, whichever bird started it.
-pub fn Notebook.unwitnessed(self, outcomes: [Outcome]) -> List<Outcome> {
-  // Nothing that she has seen is called unseen.
-  claim every outcome in result { not is_seen_in(@results, outcome) }
-  claim has_no_repeats(result)
+// The results that her tricks count on, and that no note agrees with.
+pub data Doubts {
+  contradicted: List<Outcome>,  // She saw these go the other way, so she has to sort.
+  unseen: List<Outcome>,        // She has yet to watch these.
+}
 
-  // A result is only left off if a note agrees with it, or it's a repeat.
-  claim every outcome in outcomes { is_borne_out_by(@results + result, outcome) }
-
-  var covered = copy @results
-  for outcome in outcomes {
-    if not covered.any(known => known.implies(outcome)) { covered.push(outcome) }
+pub fn Notebook.doubts(self, counted_on: [Outcome]) -> Doubts {
+  // Nothing that she has seen is called unseen, and she did see the others go the other way.
+  claim every outcome in result.unseen { not is_seen_in(@results, outcome) }
+  claim every outcome in result.contradicted {
+    is_seen_in(@results, outcome) and not is_borne_out_by(@results, outcome)
   }
 
-  covered.split_off(@results.size)
+  claim every outcome in result.contradicted + result.unseen { counted_on.has(outcome) }
+  claim has_no_repeats(result.contradicted) and has_no_repeats(result.unseen)
+
+  // A result is only left off if a note agrees with it, or it's a repeat.
+  claim every outcome in counted_on {
+    is_borne_out_by(@results, outcome)
+      or is_borne_out_by(result.contradicted, outcome)
+      or is_borne_out_by(result.unseen, outcome)
+  }
+
+  var contradicted = List<Outcome>(), unseen = List<Outcome>()
+  for outcome in counted_on {
+    is_repeat = is_implied(outcome, contradicted) or is_implied(outcome, unseen)
+    if is_repeat or is_implied(outcome, @results) { continue }
+
+    is_seen = @results.any(note => note.settles(outcome))
+    if is_seen { contradicted.push(outcome) } else { unseen.push(outcome) }
+  }
+
+  Doubts { contradicted, unseen }
+}
+
+fn is_implied(outcome: Outcome, known: [Outcome]) -> Bool {
+  claim result == is_borne_out_by(known, outcome)
+
+  known.any(other => other.implies(outcome))
 }
 
 // Returns the results that would have gone the other way if her guess were right.

@@ -1,5 +1,5 @@
 import ./fixtures { ada, bix, cal, dot, plain_order, sample_day }
-import ./flock { Side }
+import ./flock { Side, Squabble }
 
 // Ada, Bix and Cal sit together at the right of the tree.
 fn after_watching(order: PeckingOrder, you: Int) -> Notebook {
@@ -43,4 +43,22 @@ test "a result is a misfit until the ladder explains it" {
   expect notebook.misfits().map(outcome => outcome.winner().bird) == [bix, bix]
   notebook.swap_rungs(0, 1)
   expect notebook.misfits().is_empty()
+}
+
+test "a repeat of a contradicted result is on neither list" {
+  (single, pair) = (Side { bird: ada }, Side { bird: bix, ally: cal })
+  held = Outcome { challenger: pair, holder: single, challenger_won: false }
+  perch = fixtures.numbered(1)
+  var notebook = Notebook.new(plain_order().ladder)
+  notebook.record(Turn { events: [:bickered(Squabble { perch, outcome: held })], seen_from: perch })
+
+  ousted = Outcome { ..held, challenger_won: true }
+  led_by_cal = Outcome { ..ousted, challenger: Side { bird: cal, ally: bix } }
+  repelled = Outcome { challenger: single, holder: pair, challenger_won: false }
+  expect notebook.doubts([ousted, led_by_cal, repelled])
+    == Doubts { contradicted: [ousted], unseen: [] }
+
+  // This way round the first could be a tie, so the second is no repeat.
+  expect notebook.doubts([repelled, ousted])
+    == Doubts { contradicted: [ousted], unseen: [repelled] }
 }

@@ -2,13 +2,13 @@
 // can't give it away.
 import ./day { Action, Day, Refusal }
 import ./flock { Outcome }
-import ./notebook { Notebook }
+import ./notebook { Doubts, Notebook }
 
 pub type Rehearsal {
   pub readonly steps: List<Action>,
-  pub readonly days: List<Day>,        // before the first step, and after each one that can be done
-  pub readonly refusal: Refusal?,      // why the step after those can't be done
-  pub readonly unseen: List<Outcome>,  // what their tricks count on, and she hasn't witnessed
+  pub readonly days: List<Day>,    // before the first step, and after each one that can be done
+  pub readonly refusal: Refusal?,  // why the step after those can't be done
+  pub readonly doubts: Doubts,     // about the tricks that can be done
 }
 
 pub fn Rehearsal.new(today: Day, notes: Notebook, steps: [Action]) -> Rehearsal {
@@ -43,7 +43,7 @@ pub fn Rehearsal.new(today: Day, notes: Notebook, steps: [Action]) -> Rehearsal 
     }
   }
 
-  Rehearsal { steps, days, refusal, unseen: notes.unwitnessed(counted_on) }
+  Rehearsal { steps, days, refusal, doubts: notes.doubts(counted_on) }
 }
 
 pub fn Rehearsal.steps_done(self) -> Size { @days.size - 1 }

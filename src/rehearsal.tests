@@ -7,32 +7,34 @@ import ./two_flocks
 fn plain_notes() -> Notebook { Notebook.new(plain_order().ladder) }
 
 fn Rehearsal.matches(self) -> List<(Bird, Bird)> {
-  @unseen.map(outcome => (outcome.challenger.bird, outcome.holder.bird))
+  @doubts.unseen.map(outcome => (outcome.challenger.bird, outcome.holder.bird))
 }
 
 test "an empty plan leaves things as they stand" {
   today = sample_day([8, 19, 20, 22], you: 14)
   blank = Rehearsal.new(today, plain_notes(), [])
-  expect blank.day() == today and blank.refusal is none and blank.unseen.is_empty()
+  expect blank.day() == today and blank.refusal is none and blank.doubts.unseen.is_empty()
 }
 
 test "it stands before a step that can't be done, and a new step replaces the rest" {
   today = sample_day([8, 19, 20, 22], you: 14)
   stuck = Rehearsal.new(today, plain_notes(), [:wait, :crack, :crowd(ada)])
   expect stuck.steps.size == 3 and stuck.steps_done() == 1 and stuck.refusal == :not_at_nut
-  expect stuck.day().turn == 1 and stuck.day().perches == today.perches and stuck.unseen.is_empty()
+  expect stuck.day().turn == 1
+    and stuck.day().perches == today.perches
+    and stuck.doubts.unseen.is_empty()
   expect stuck.followed_by(:crowd(bix)) == [:wait, :crowd(bix)]
   expect stuck.followed_by(:crowd(dot)) fails :not_neighbor
 }
 
 test "only tricks count on results, and only real bickering shows them" {
   var today = sample_day([8, 19, 20, 22], you: 14), notes = plain_notes()
-  expect Rehearsal.new(today, notes, [:wait, :wait, :wait]).unseen.is_empty()
+  expect Rehearsal.new(today, notes, [:wait, :wait, :wait]).doubts.unseen.is_empty()
   expect Rehearsal.new(today, notes, [:wait, :wait, :wait, :crowd(ada)]).matches()
     == [(ada, bix), (bix, cal), (cal, dot)]
 
   for _ in 0..3 { notes.record(today.play(plain_order(), :wait)) }
-  expect Rehearsal.new(today, notes, [:crowd(ada)]).unseen.is_empty()
+  expect Rehearsal.new(today, notes, [:crowd(ada)]).doubts.unseen.is_empty()
 }
 
 // Bix can't get Ada's scrap. Then whichever of them is crowded challenges the other.
@@ -41,7 +43,7 @@ test "a result that two tricks count on is listed once, whichever bird starts it
   today = sample_day(perches, you: 14)
   steps: List<Action> = [:drop_scrap(numbered(perches[0])), :crowd(crowded)]
   notes = Notebook.new([ada, bix])
-  expect steps.all(step => Rehearsal.new(today, notes, [step]).unseen.size == 1)
+  expect steps.all(step => Rehearsal.new(today, notes, [step]).doubts.unseen.size == 1)
 
   both = Rehearsal.new(today, notes, steps)
   expect both.steps_done() == 2 and both.matches() == [(bix, ada)]

@@ -18,17 +18,10 @@ pub fn show(rehearsed: Rehearsal) {
   }
 
   step_rows = rehearsed.steps.size.ceil_div(steps_per_row)
-  ui.scroll_list(
-    "steps",
-    if rehearsed.unseen.is_empty() { step_rows } else { step_rows + 1 },
-    row => {
-      if row < step_rows {
-        show_row(rehearsed, row)
-      } else {
-        ui.styled_text(story.unseen(rehearsed.unseen))
-      }
-    },
-  )
+  doubts = story.doubt_lines(rehearsed.doubts)
+  ui.scroll_list("steps", step_rows + doubts.size, row => {
+    if row < step_rows { show_row(rehearsed, row) } else { ui.styled_text(doubts[row - step_rows]) }
+  })
 
   // The marked step, or else the last, comes into view as the list opens and whenever it changes.
   current = min(rehearsed.steps_done(), rehearsed.steps.size - 1)

@@ -100,7 +100,7 @@ test "all that a long plan counts on can be read after its steps" {
   set_time_limit(120s)
   var player = Player.new(5)
   screen = player.press("pkd\rcl\r" + ".".repeat(57))
-  sentence = ink.plain(story.unseen(player.app.rehearsal().unseen))
+  sentence = story.doubt_lines(player.app.rehearsal().doubts).map(ink.plain).join(" ")
   expect player.app.plan.size == 60 and sentence.size > 80
   expect screen.replace("┃", "").words().list().join(" ").contains("60. wait {sentence}")
 }

@@ -3,6 +3,7 @@ import ./chain { Hop }
 import ./day { Action, Event, cracks_needed }
 import ./flock { Outcome }
 import ./ink { Phrase, name, say }
+import ./notebook { Doubts }
 import ./puzzle { Stage }
 import ./tree { Perch, Tree }
 
@@ -19,10 +20,26 @@ pub fn result(outcome: Outcome) -> Phrase {
   ink.side(outcome.winner()) + say(verb) + ink.side(outcome.loser())
 }
 
-pub fn unseen(outcomes: [Outcome]) -> Phrase {
-  matches =
+// Returns a line for each list that isn't empty.
+pub fn doubt_lines(doubts: Doubts) -> List<Phrase> {
+  var lines = List<Phrase>()
+  if not doubts.contradicted.is_empty() {
+    lines.push(
+      say("You saw ", ink.bad) + matches(doubts.contradicted) + say(" go the other way.", ink.bad)
+    )
+  }
+
+  if not doubts.unseen.is_empty() {
+    lines.push(say("You haven't seen ", ink.gold) + matches(doubts.unseen) + say("."))
+  }
+
+  lines
+}
+
+fn matches(outcomes: [Outcome]) -> Phrase {
+  ink.series(
     outcomes.map(outcome => ink.side(outcome.challenger) + say(" v ") + ink.side(outcome.holder))
-  say("You haven't seen ", ink.gold) + ink.series(matches) + say(".")
+  )
 }
 
 pub fn action(home: Tree, deed: Action) -> Phrase {

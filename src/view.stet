@@ -139,7 +139,7 @@ fn show_plan(today: Day, plan: Forecast) {
     )
   }
 
-  if not plan.unseen.is_empty() { ui.styled_text(story.unseen(plan.unseen)) }
+  for line in story.doubt_lines(plan.doubts) { ui.styled_text(line) }
 }
 
 fn show_log(log: [Phrase]) {
