@@ -1,7 +1,7 @@
 // What the tests of several modules share.
-import ./day { Day, Tricks }
+import ./day { Action, Day, Tricks }
 import ./flock { Bird, PeckingOrder }
-import ./tree { Branch, Perch, Spot, Tree }
+import ./tree { Branch, Direction, Perch, Spot, Tree }
 
 pub const ada: Bird = 0
 pub const bix: Bird = 1
@@ -33,4 +33,25 @@ pub fn plain_order() -> PeckingOrder { PeckingOrder { ladder: [ada, bix, cal, do
 // Ada, Bix, Cal and Dot sit on the perches that have these numbers.
 pub fn sample_day(numbers: [Int], you: Int) -> Day {
   Day.new(sample_tree(), numbers.map(numbered), numbered(you), Tricks { crowds: 1, scraps: 1 })
+}
+
+// A slow model, which tries every series of sidles, waits and cracks until dusk.
+pub fn could_open_nut(start: Day, order: PeckingOrder) -> Bool {
+  actions = Direction.all.map(way => Action.sidle(way)) + [:wait, :crack]
+  var days: List<Day> = [start]
+  while not days.is_empty() {
+    var next_days = List<Day>()
+    for today in days {
+      for action in actions {
+        var next = copy today
+        _ = next.play(order, action) catch _ { continue }
+        if next.is_won() { return true }
+        next_days.push_unique(next)
+      }
+    }
+
+    days = next_days
+  }
+
+  false
 }

@@ -1,7 +1,6 @@
-import ./fixtures { ada, bix, cal, dot, plain_order, sample_day }
+import ./fixtures { ada, bix, cal, could_open_nut, dot, plain_order, sample_day }
 import ./flock { Bird, Outcome, PeckingOrder, Side }
 import ./puzzle
-import ./tree { Direction }
 
 test "a right guess foretells the chain" {
   var today = sample_day([8, 19, 20, 22], you: 14)
@@ -41,27 +40,6 @@ test "holding off a pair doesn't show that a bird could oust them" {
   held = Outcome { challenger: pair, holder: single, challenger_won: false }
   ousted = Outcome { challenger: single, holder: pair, challenger_won: true }
   expect ousted.implies(held) and not held.implies(ousted)
-}
-
-// A slow model, which tries every series of sidles, waits and cracks until dusk.
-fn could_open_nut(start: Day, order: PeckingOrder) -> Bool {
-  actions = Direction.all.map(way => Action.sidle(way)) + [:wait, :crack]
-  var days: List<Day> = [start]
-  while not days.is_empty() {
-    var next_days = List<Day>()
-    for today in days {
-      for action in actions {
-        var next = copy today
-        _ = next.play(order, action) catch _ { continue }
-        if next.is_won() { return true }
-        next_days.push_unique(next)
-      }
-    }
-
-    days = next_days
-  }
-
-  false
 }
 
 test "a trick frees the nut exactly if sidles, waits and cracks could then open it" {
