@@ -17,6 +17,7 @@
 11. Taking back a turn and then doing the same thing again leaves the day just as it was before I pressed `u`.
 12. However I play and take back, today stands just as if I had played only the turns that I kept.
 13. A squabble that my trick counts on is left off both lists, the contradicted and the unseen, only if a note agrees with it or it's a repeat. Nothing that I've seen is called unseen.
+14. I'm told to crack the nut or get to the twig only if I can still open it without another trick.
 
 ## Other rules
 - Each tree has one nut, on a twig that bears only the smallest macaw. A chain leaves it to her by moving the birds that watch it, who then stop to preen.
@@ -36,6 +37,7 @@
 - Once she has scrolled the day's events back, they stay there as she sidles or waits.
 - After tree 4,294,967,295 comes tree 1.
 - A forecast says "Nobody would be left watching the nut!" only if, by her guess, sidles, waits and cracks alone could then open it today. If nobody would be watching but they couldn't, it says "Nobody would be watching, but not for long enough."
+- If nobody is watching, but sidles, waits and cracks alone can't open the nut today, the status line says "Nobody is watching, but not for long enough.", and then "No tricks left." if that's so. That includes a dusk that's too close, and a twig that she can't get to. In a rehearsal it goes by the imagined day.
 - In a forecast or a rehearsal, a squabble counts as seen if a note has the same two sides, and either the same side challenged or the note says "beat". A pair is the same side whichever mate leads it.
 - Seen squabbles that her guess gets wrong are listed as in "You saw Dot v Cal go the other way.", just above the unseen ones. Each list is in the order in which they'd happen, and an empty list isn't shown.
 - The two lists have each result once between them. "Cal v Bix" and a later "Bix v Cal" are one result if, by her guess, the first is a clear win. If it could be a tie, both are listed.

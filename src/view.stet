@@ -14,6 +14,7 @@ import ./rehearsal { Rehearsal }
 import ./rehearsal_view
 import ./replay
 import ./scene { Scene }
+import ./solver
 import ./story
 
 const min_columns = 80
@@ -70,14 +71,14 @@ fn show_body(app: App) {
     :reading_rules => help.show(width: min_columns)
     :watching if app.phase is :rehearsing => show_tree(app, Scene.of(today), () => {
       rehearsed = app.rehearsal()
-      ui.styled_text(imagined_status(rehearsed))
+      ui.styled_text(imagined_status(rehearsed, notes))
       rehearsal_view.show(rehearsed)
     })
     :watching => show_tree(app, Scene.of(today), () => {
       if app.phase is :carrying_out(current) {
         ui.label("Carrying out your plan: step {current.steps_done} of {app.plan.size}.", ink.gold)
       } else {
-        ui.styled_text(status(today))
+        ui.styled_text(status(today, notes))
       }
 
       show_log(app.log)
@@ -146,7 +147,7 @@ fn show_log(log: [Phrase]) {
   ui.scroll_list("log", log.size, follows_end: true, index => ui.styled_text(log[index]))
 }
 
-fn status(today: Day) -> Phrase {
+fn status(today: Day, notes: Notebook) -> Phrase {
   if today.is_won() {
     return say("The best nut is yours, and you didn't win a single argument!", ink.gold)
   }
@@ -155,17 +156,22 @@ fn status(today: Day) -> Phrase {
     return say("Dusk. You go hungry, but your notes will hold tomorrow.", ink.bad)
   }
 
-  watchers = today.watchers()
-  if watchers.is_empty() {
+  if solver.can_dash_for_nut(today, notes.guess()) {
     advice = if today.you == today.tree.twig { "Press e to crack it!" } else { "Get to the twig!" }
     return say("Nobody is watching the nut. {advice}", ink.good)
   }
 
-  line = say("Watching the nut: ", ink.strong) + ink.series(watchers.map(ink.name)) + say(".")
+  watchers = today.watchers()
+  line = if watchers.is_empty() {
+    say("Nobody is watching, but not for long enough.", ink.gold)
+  } else {
+    say("Watching the nut: ", ink.strong) + ink.series(watchers.map(ink.name)) + say(".")
+  }
+
   if today.tricks == Tricks {} { line + say(" No tricks left.", ink.bad) } else { line }
 }
 
-fn imagined_status(rehearsed: Rehearsal) -> Phrase {
+fn imagined_status(rehearsed: Rehearsal, notes: Notebook) -> Phrase {
   imagined = rehearsed.day()
   if imagined.is_won() {
     turns = rehearsed.steps_done().with_noun("turn", "turns")
@@ -175,7 +181,7 @@ fn imagined_status(rehearsed: Rehearsal) -> Phrase {
   if imagined.is_over() {
     say("Dusk would fall, and you'd go hungry.", ink.bad)
   } else {
-    status(imagined)
+    status(imagined, notes)
   }
 }
 

@@ -1,4 +1,5 @@
 import random
+import ./fixtures { ada, plain_order, sample_day }
 import ./players { Player }
 
 test "the first screen shows the tree, the watchers and the keys" {
@@ -158,6 +159,13 @@ test "the forecast promises the nut only if she could get to it in time" {
 
   _ = player.press("\x1bh")
   expect player.aim("crowd Bix").contains("Nobody would be left watching the nut!")
+}
+
+test "when it's too late for the nut, a trick that she still has isn't called spent" {
+  var today = sample_day([8, 19, 20, 22], you: 14)
+  for action in [day.Action.crowd(ada), :wait, :wait] { _ = today.play(plain_order(), action) }
+  expect ink.plain(status(today, Notebook.new(today.birds())))
+    == "Nobody is watching, but not for long enough."
 }
 
 test "a chain is shown a hop at a time, and ends by itself" {
