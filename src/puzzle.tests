@@ -88,3 +88,14 @@ test "a blank notebook's forecast doesn't pick out the winning trick by luck" {
     }
   }
 }
+
+test "the ladder that she starts with doesn't foretell a win once she knows just one pair" {
+  set_time_limit(120s)
+  (seed, number) = each((381, 3), (23, 4), (27, 5))
+  made = generate(u32(seed), number)
+  wins = solver.wins(made.dawn, made.order)
+  for pair in made.order.pairs {
+    guess = PeckingOrder { ladder: made.dawn.birds(), pairs: [pair] }
+    expect wins.count(win => solver.clears_the_nut(made.dawn, guess, win.actions)) == 0
+  }
+}
