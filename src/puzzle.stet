@@ -41,13 +41,14 @@ pub fn generate(seed: u32, number: TreeNumber) -> Puzzle {
     if solver.is_winning(result.dawn, result.order, plan) { solver.has_trick(plan) }
   }
 
-  // The ladder that she starts with foretells none of the wins that the solver can find.
-  claim every win in solver.wins(result.dawn, result.order) {
-    not solver.clears_the_nut(
-      result.dawn,
-      PeckingOrder { ladder: result.dawn.birds() },
-      win.actions,
-    )
+  // The ladder that she starts with foretells none of the wins that the solver can find, whichever
+  // of the true pairs she has seen.
+  claim every seen: List<(Bird, Bird)> {
+    pairs = result.order.pairs.filter(pair => seen.has(pair))
+    guess = PeckingOrder { ladder: result.dawn.birds(), pairs }
+    every win in solver.wins(result.dawn, result.order) {
+      not solver.clears_the_nut(result.dawn, guess, win.actions)
+    }
   }
 
   stage = stage_of(number)
@@ -63,8 +64,10 @@ pub fn generate(seed: u32, number: TreeNumber) -> Puzzle {
 // Returns none if the day is too hard, too easy, or can be planned without watching the flock.
 fn good_solution(stage: Stage, dawn: Day, order: PeckingOrder) -> List<Action>? {
   claim if result is not none {
-    every win in solver.wins(dawn, order) {
-      not solver.clears_the_nut(dawn, PeckingOrder { ladder: dawn.birds() }, win.actions)
+    every seen: List<(Bird, Bird)> {
+      pairs = order.pairs.filter(pair => seen.has(pair))
+      guess = PeckingOrder { ladder: dawn.birds(), pairs }
+      every win in solver.wins(dawn, order) { not solver.clears_the_nut(dawn, guess, win.actions) }
     }
   }
 
