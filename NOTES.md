@@ -18,6 +18,7 @@
 12. However I play and take back, today stands just as if I had played only the turns that I kept.
 13. A squabble that my trick counts on is left off both lists, the contradicted and the unseen, only if a note agrees with it or it's a repeat. Nothing that I've seen is called unseen.
 14. I'm told to crack the nut or get to the twig only if I can still open it without another trick.
+15. In no tree does my unsorted ladder foretell a solution that goes straight from trick to trick, whichever mates I know.
 
 ## Other rules
 - Each tree has one nut, on a twig that bears only the smallest macaw. A chain leaves it to her by moving the birds that watch it, who then stop to preen.
@@ -33,7 +34,7 @@
 - A preening bird doesn't watch the nut, bicker or go for scraps. It still defends its perch and backs up its mate.
 - A day has 60 turns. Aiming, the notebook and refused actions take none.
 - A tree's solution uses all of the day's tricks, and never hangs on mates that she couldn't see back each other up as the flock bickers.
-- The ladder that she starts with foretells no solution that goes straight from trick to trick. In a tree with mates, nor do the true ranks without them.
+- A guess foretells a solution (rule 15) if those steps, played from dawn by that guess, would leave nobody watching the nut, however briefly. In a tree with mates, the true ranks without them foretell no such solution either.
 - Once she has scrolled the day's events back, they stay there as she sidles or waits.
 - After tree 4,294,967,295 comes tree 1.
 - A forecast says "Nobody would be left watching the nut!" only if, by her guess, sidles, waits and cracks alone could then open it today. If nobody would be watching but they couldn't, it says "Nobody would be watching, but not for long enough."

@@ -114,9 +114,23 @@ fn can_get_stranded(dawn: Day, order: PeckingOrder) -> Bool {
 
 // Returns what a player would believe who left the ladder as she found it, or missed the mates.
 fn lazy_guesses(dawn: Day, truth: PeckingOrder) -> List<PeckingOrder> {
-  unsorted = PeckingOrder { ..truth, ladder: dawn.birds() }
-  if truth.pairs.is_empty() { return [unsorted] }
-  [unsorted, PeckingOrder { ladder: unsorted.ladder }, PeckingOrder { ladder: truth.ladder }]
+  claim every seen: List<(Bird, Bird)> {
+    pairs = truth.pairs.filter(pair => seen.has(pair))
+    result.has(PeckingOrder { ladder: dawn.birds(), pairs })
+  }
+
+  ladder = dawn.birds()
+  unsorted = subsets(truth.pairs).map(pairs => PeckingOrder { ladder, pairs })
+  if truth.pairs.is_empty() { unsorted } else { unsorted + [PeckingOrder { ladder: truth.ladder }] }
+}
+
+// She may have seen any of the pairs, from none to all.
+fn subsets(pairs: [(Bird, Bird)]) -> List<List<(Bird, Bird)>> {
+  claim every seen: List<(Bird, Bird)> { result.has(pairs.filter(pair => seen.has(pair))) }
+
+  last = pairs.last() else return [[]]
+  without_last = subsets(pairs[..pairs.size - 1])
+  without_last + without_last.map(others => others + [last])
 }
 
 pub fn first_trick(plan: [Action]) -> Action? { plan.first_where(action => action.is_trick()) }
