@@ -4,7 +4,7 @@ import ./players { Player }
 
 // Returns the lists that end the text below the tree.
 fn lists_on(screen: Str) -> Text {
-  text = players.below_tree(screen)
+  text = players.rows_below_tree(screen).join(" ")
   start = text.find_bytes("You saw") else text.find_bytes("You haven't seen") else text.size
   text[start..]
 }

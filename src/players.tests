@@ -99,10 +99,10 @@ pub fn Player.carry_out(edit self) -> Text {
   @press("")
 }
 
-// Returns the text between the tree and the hints, as one line and without any scroll bar.
-pub fn below_tree(screen: Str) -> Text {
-  rows = screen.lines()
-  rows[scene.height + 3..rows.size - 1].join(" ").replace("┃", "").words().list().join(" ")
+// Returns the rows of text between the tree and the hints, without any scroll bar.
+pub fn rows_below_tree(screen: Str) -> List<Text> {
+  rows = screen.replace("┃", "").lines().map(row => "{row.trim()}")
+  rows[scene.height + 3..rows.size - 1].filter(row => not row.is_empty())
 }
 
 pub fn keys_but_q() -> List<Text> {

@@ -1,0 +1,62 @@
+// All that the game says can be read at 80 by 24.
+import ./players { Player }
+
+const page_up = "\x1b[5~"
+const page_down = "\x1b[6~"
+const scroll_bar = "┃"
+
+// Long forecasts are rare, and it took a search to find this ladder.
+fn long_winded_player() -> Player {
+  var player = Player.new(5, seed: 65)
+  _ = player.sort("Dot Cal Gus Bix Flo Hob Jet Eko Ivy Ada")
+  player
+}
+
+// Returns all the text below the tree, from here on, and leaves it scrolled to the end.
+fn read_on(edit player: Player) -> Text {
+  var rows = List<Text>(), previous = "", screen = player.press("")
+  while screen != previous {
+    for row in players.rows_below_tree(screen) { rows.push_unique(row) }
+    previous = replace(edit screen, player.press(page_down))
+  }
+
+  rows.join(" ")
+}
+
+test "a long forecast scrolls, and she's still aiming" {
+  set_time_limit(120s)
+  var player = long_winded_player()
+  _ = player.press("......lk....{each("", "p")}")
+  top = player.aim("crowd Gus")
+  before = copy player.app
+  expect top.contains(scroll_bar) and top.contains("PgUp PgDn scroll")
+
+  text = read_on(edit player)
+  expect text.count("→") == 14 and text.contains("You saw Hob v Jet go the other way.")
+  (_, some(unseen)) = text.cut_text("You haven't seen") else panic("there's no unseen list")
+  expect unseen.count(" v ") == 18 and unseen.ends_with("Eko v Bix+Flo, Ivy v Hob and Ivy v Gus.")
+
+  bottom = player.press("")
+  expect bottom.contains("48 turns to dusk") and not bottom.contains("You could crowd Gus.")
+  expect player.app == before and player.press(page_up) == top
+}
+
+test "each new aim or target starts at the top, however fast she types" {
+  set_time_limit(120s)
+  var player = long_winded_player()
+  _ = player.press("......lk....")
+  top = player.aim("crowd Gus")
+  for (away, back) in [("l", "h"), ("\x1b", "cl")] {
+    expect player.press(page_down) != top and player.press(away) != top
+    expect player.press(back) == top
+    expect player.press("{page_down}{away}{back}") == top
+  }
+}
+
+test "a scrap's long forecast can be read to its end" {
+  set_time_limit(120s)
+  var player = long_winded_player()
+  _ = player.press("lk........")
+  expect not player.aim("drop a scrap on 18").contains("…")
+  expect read_on(edit player).ends_with("and Ivy v Ada+Cal.")
+}
