@@ -1,5 +1,8 @@
 // All that the game says can be read at 80 by 24.
+import random
+import ./ink
 import ./players { Player }
+import ./story
 
 const page_up = "\x1b[5~"
 const page_down = "\x1b[6~"
@@ -59,4 +62,31 @@ test "a scrap's long forecast can be read to its end" {
   _ = player.press("lk........")
   expect not player.aim("drop a scrap on 18").contains("…")
   expect read_on(edit player).ends_with("and Ivy v Ada+Cal.")
+}
+
+test "every forecast reads the same at 80 by 24 as in a tall window" {
+  set_time_limit(240s)
+  var player = long_winded_player(), rng = random.new(0), long_ones = 0
+  _ = player.press("......lk....")
+  for _ in 0..20 {
+    today = player.app.game.day
+    for trick in today.possible_crowds() + today.possible_scraps() {
+      top = player.aim(ink.plain(story.action(today.tree, trick)))
+      paged = read_on(edit player)
+      player.session.resize((80, 100))
+      whole = players.rows_below_tree(player.press("")).join(" ")
+      expect paged == whole
+
+      has_more = players.rows_below_tree(top).join(" ") != whole
+      expect top.contains(scroll_bar) == has_more
+      if has_more { long_ones += 1 }
+
+      player.session.resize((80, 24))
+      _ = player.press("\x1b")
+    }
+
+    _ = player.press(["h", "j", "k", "l"][rng.below(4)])
+  }
+
+  expect long_ones > 0
 }
