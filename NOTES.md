@@ -38,6 +38,7 @@
 - Once she has scrolled the day's events back, they stay there as she sidles or waits.
 - After tree 4,294,967,295 comes tree 1.
 - A forecast says "Nobody would be left watching the nut!" only if, by her guess, sidles, waits and cracks alone could then open it today. If nobody would be watching but they couldn't, it says "Nobody would be watching, but not for long enough."
+- A forecast that doesn't fit has a scroll bar. Each new aim or target starts at the top.
 - If nobody is watching, but sidles, waits and cracks alone can't open the nut today, the status line says "Nobody is watching, but not for long enough.", and then "No tricks left." if that's so. That includes a dusk that's too close, and a twig that she can't get to. In a rehearsal it goes by the imagined day.
 - In a forecast or a rehearsal, a squabble counts as seen if a note has the same two sides, and either the same side challenged or the note says "beat". A pair is the same side whichever mate leads it.
 - Seen squabbles that her guess gets wrong are listed as in "You saw Dot v Cal go the other way.", just above the unseen ones. Each list is in the order in which they'd happen, and an empty list isn't shown.

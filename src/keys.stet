@@ -119,7 +119,12 @@ pub fn hints(app: App) -> List<(Text, Text)> {
     ]
     :reading_rules => [("space", "play"), ("q", "quit")]
     :replaying(_) => [("space", "skip")]
-    :aiming(_) => [("←→", "choose another"), ("enter", "do it"), ("esc", "think again")]
+    :aiming(_) => [
+      ("←→", "choose another"),
+      ("enter", "do it"),
+      ("esc", "think again"),
+      ("PgUp PgDn", "scroll"),
+    ]
     :writing(pencil) if pencil.is_carrying => [
       ("↑↓", "move it"),
       ("space", "put it down"),

@@ -119,7 +119,10 @@ fn Twins.play(edit self, action: Action) {
 
   :aiming(aim) = copy @one.app.mode else panic("the trick can be aimed")
   index = aim.choices.find(action) else panic("the trick is one of the choices")
-  for _ in 0..aim.choices.size + index { @press("\t") }
+  for _ in 0..aim.choices.size + index {
+    for key in ["\x1b[6~", "\t"] { @press(key) }
+  }
+
   @press("\r")
   if @one.app.phase is :rehearsing { return }
 

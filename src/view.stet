@@ -85,7 +85,10 @@ fn show_body(app: App) {
     })
     :aiming(aim) => {
       plan = Forecast.new(today, notes, aim.chosen())
-      show_tree(app, Scene.of(today, plan), () => show_plan(today, plan))
+      show_tree(app, Scene.of(today, plan), () => {
+        // Each target has a name of its own, so that its forecast starts at the top.
+        ui.scroll("forecast {plan.trick}", () => show_plan(today, plan))
+      })
     }
     :replaying(chain) => show_tree(app, chain.scene(), () => {
       ui.label("Feathers fly!", ink.gold)
