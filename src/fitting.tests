@@ -90,3 +90,15 @@ test "every forecast reads the same at 80 by 24 as in a tall window" {
 
   expect long_ones > 0
 }
+
+// Returns the top line with its gaps closed up.
+fn top_line(screen: Str) -> Text { screen.lines()[0].words().list().join(" ") }
+
+test "a rehearsal's top line is whole in the last tree" {
+  set_time_limit(120s)
+  var player = Player.new(4_294_967_295)
+  expect top_line(player.press("p"))
+    == "Rehearsal in tree 4294967295, day 1 Crowds 1 Scraps 1 60 turns to dusk"
+  expect top_line(player.press("p{"r".repeat(103)}p"))
+    == "Rehearsal in tree 4294967295, day 104 Crowds 1 Scraps 1 60 turns to dusk"
+}
