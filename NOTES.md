@@ -37,6 +37,7 @@
 - A guess foretells a solution (rule 15) if those steps, played from dawn by that guess, would leave nobody watching the nut, however briefly. In a tree with mates, the true ranks without them foretell no such solution either.
 - Once she has scrolled the day's events back, they stay there as she sidles or waits.
 - After tree 4,294,967,295 comes tree 1.
+- At 80 columns the top line is whole in every tree, up to day 9,999 at least. Its gaps close up where they have to.
 - A forecast says "Nobody would be left watching the nut!" only if, by her guess, sidles, waits and cracks alone could then open it today. If nobody would be watching but they couldn't, it says "Nobody would be watching, but not for long enough."
 - A forecast that doesn't fit has a scroll bar. Each new aim or target starts at the top.
 - If nobody is watching, but sidles, waits and cracks alone can't open the nut today, the status line says "Nobody is watching, but not for long enough.", and then "No tricks left." if that's so. That includes a dusk that's too close, and a twig that she can't get to. In a rehearsal it goes by the imagined day.

@@ -19,6 +19,7 @@ import ./story
 
 const min_columns = 80
 const min_rows = 24
+const header_gap = 3
 
 pub fn show(edit app: App) {
   ui.with_size((columns, rows) => {
@@ -43,12 +44,12 @@ fn show_game(edit app: App, columns: Size) {
   if app.mode is :replaying(_) and ui.every("replay", replay.beat) { app.advance_replay() }
   if app.is_between_steps() and ui.every("next step", attempt.pause) { app.take_next_step() }
 
-  show_header(app)
+  show_header(app, columns)
   show_body(app)
   show_footer(app, columns)
 }
 
-fn show_header(app: App) {
+fn show_header(app: App, columns: Size) {
   (game, today) = (app.game, app.shown_day())
   place = if app.phase is :rehearsing {
     say("Rehearsal", ink.banner) + say(" in tree {game.tree_number}")
@@ -56,12 +57,18 @@ fn show_header(app: App) {
     say("Tree {game.tree_number}: {puzzle.stage_of(game.tree_number).title}", ink.gold)
   }
 
-  ui.row(gap: 3, padding: (1, 0), () => {
-    ui.styled_text(place + say(", day {game.day_number}"), wraps: false)
-    ui.spacer()
-    ui.label("Crowds {today.tricks.crowds}")
-    ui.label("Scraps {today.tricks.scraps}")
-    ui.label("{(turns_in_day - today.turn).with_noun("turn", "turns")} to dusk")
+  title = place + say(", day {game.day_number}")
+  counts: List<Text> = [
+    "Crowds {today.tricks.crowds}",
+    "Scraps {today.tricks.scraps}",
+    "{(turns_in_day - today.turn).with_noun("turn", "turns")} to dusk",
+  ]
+
+  // The gaps close up if there's no room for wide ones.
+  width = " {ink.plain(title)} ".char_count() + counts.sum(count => header_gap + count.char_count())
+  ui.row(gap: if width <= columns { header_gap } else { 1 }, padding: (1, 0), () => {
+    ui.styled_text(title, wraps: false, width: :fill)
+    for count in counts { ui.label(count) }
   })
 }
 
