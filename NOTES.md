@@ -1,7 +1,7 @@
 # Notes
 
 ## Open questions
-- Should a turn that she takes back leave its results in her notebook? Here it does, with any mates that they show, since she witnessed them (rule 4). So rule 12 covers the day and not the notebook, and she can try a trick, learn from it and take it back for nothing. The alternative is to erase them, which needs an exception to rule 4.
+There are none.
 
 ## Rules that must always hold
 1. A squabble is decided by the birds' ranks and by their mates within reach, and never by luck.
@@ -30,12 +30,13 @@
 - To the other birds, her perch counts as a free one.
 - A turn is quiet if no alert bird is beside the twig as it starts, so a third crack wins even if a watcher stops preening as it ends.
 - A crowded bird always leaves, even if it's preening.
-- A scrap can go on any perch in sight, except her own, the twig and those above her. If nobody can beat the holder, it's wasted.
+- She's only offered a scrap on perches that are in sight and beside an alert bird, and never on her own, the twig or one above her. If nobody can beat the holder, it's wasted.
 - A preening bird doesn't watch the nut, bicker or go for scraps. It still defends its perch and backs up its mate.
 - A day has 60 turns. Aiming, the notebook and refused actions take none.
 - A tree's solution uses all of the day's tricks, and never hangs on mates that she couldn't see back each other up as the flock bickers.
 - A guess foretells a solution (rule 15) if those steps, played from dawn by that guess, would leave nobody watching the nut, however briefly. In a tree with mates, the true ranks without them foretell no such solution either.
 - Once she has scrolled the day's events back, they stay there as she sidles or waits.
+- `r`, `q` and `x` act at once, and can't be undone.
 - After tree 4,294,967,295 comes tree 1.
 - At 80 columns the top line is whole in every tree, up to day 9,999 at least. Its gaps close up where they have to.
 - A forecast says "Nobody would be left watching the nut!" only if, by her guess, sidles, waits and cracks alone could then open it today. If nobody would be watching but they couldn't, it says "Nobody would be watching, but not for long enough."
@@ -47,6 +48,7 @@
 
 ### Taking back a turn
 - In the tree, outside a rehearsal, `u` at once puts back her perch, each bird's perch and preening, her tricks, her cracks, the turns to dusk and the day's events. It doesn't touch her notebook, her ladder or her plan.
+- A turn that she takes back leaves its results and mates in her notebook, since she witnessed them (rule 4). So rule 12 covers the day, and not the notebook.
 - It says "You take back a turn." until her next key. As with any notice, PgUp and PgDn don't count.
 - It works at dusk. At this morning's dawn it's refused with "There's nothing to take back.", and once the nut is open with "The nut is already yours."
 - A turn that she takes back is no break in a row of cracks, so rule 6 counts the turns that she kept.
