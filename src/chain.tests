@@ -1,5 +1,5 @@
 import random
-import ./fixtures { ada, bix, cal, dot, numbered, plain_order, sample_tree }
+import ./fixtures { ada, bix, cal, dominoes, dot, numbered, plain_order, sample_tree }
 
 // Perches are given by their numbers in the sample tree.
 fn after_displacing(bird: Bird, numbers: [Int], order: PeckingOrder) -> List<Int> {
@@ -9,7 +9,7 @@ fn after_displacing(bird: Bird, numbers: [Int], order: PeckingOrder) -> List<Int
 }
 
 test "each bird ousts the next, until one finds a free perch" {
-  expect after_displacing(ada, [8, 19, 20, 22], plain_order()) == [19, 20, 22, 23]
+  expect after_displacing(ada, dominoes, plain_order()) == [19, 20, 22, 23]
 }
 
 test "a bird tries the best perches first, and settles for one that it can win" {

@@ -1,4 +1,4 @@
-import ./fixtures { ada, bix, cal, dot, numbered, plain_order, sample_day }
+import ./fixtures { ada, bix, cal, domino_day, dot, numbered, plain_order, sample_day }
 
 test "she sidles to the next free perch, under any birds in her way" {
   var day = sample_day([17, 18, 19, 4], you: 11)
@@ -62,7 +62,7 @@ test "a crowded bird takes her perch if that's the best" {
 }
 
 test "a chain through the watchers buys six quiet turns, and no more" {
-  var day = sample_day([8, 19, 20, 22], you: 14)
+  var day = domino_day()
   expect day.watchers() == [bix, cal, dot]
   _ = day.play(plain_order(), :crowd(ada))
   expect day.watchers().is_empty()
@@ -110,7 +110,7 @@ test "a scrap can't go up, out of sight, on the twig, on her own perch or unnoti
 }
 
 test "preening birds ignore scraps, and don't bicker" {
-  var day = sample_day([8, 19, 20, 22], you: 14)
+  var day = domino_day()
   _ = day.play(plain_order(), :crowd(ada))
   expect day.play(plain_order(), :drop_scrap(numbered(15))) fails :nobody_tempted
   expect day.next_quarrel() is none

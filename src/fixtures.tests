@@ -35,6 +35,13 @@ pub fn sample_day(numbers: [Int], you: Int) -> Day {
   Day.new(sample_tree(), numbers.map(numbered), numbered(you), Tricks { crowds: 1, scraps: 1 })
 }
 
+// Each of these birds sits beside the next, which has a better perch and, by the plain order, a
+// lower rank. So crowding Ada moves all four, including the three that watch the nut.
+pub const dominoes: List<Int> = [8, 19, 20, 22]
+
+// From 14 she can crowd Ada or Bix, and get to the twig in two turns.
+pub fn domino_day(you: Int = 14) -> Day { sample_day(dominoes, you) }
+
 // A slow model, which tries every series of sidles, waits and cracks until dusk.
 pub fn could_open_nut(start: Day, order: PeckingOrder) -> Bool {
   actions = Direction.all.map(way => Action.sidle(way)) + [:wait, :crack]

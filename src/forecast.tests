@@ -1,21 +1,21 @@
-import ./fixtures { ada, bix, cal, could_open_nut, dot, plain_order, sample_day }
+import ./fixtures { ada, bix, cal, could_open_nut, domino_day, dot, plain_order, sample_day }
 import ./flock { Bird, Outcome, PeckingOrder, Side }
 import ./puzzle
 
 test "a right guess foretells the chain" {
-  var today = sample_day([8, 19, 20, 22], you: 14)
+  var today = domino_day()
   expected = Forecast.new(today, Notebook.new([ada, bix, cal, dot]), :crowd(ada))
   expect expected.hops == today.play(plain_order(), :crowd(ada)).hops()
   expect expected.watchers.is_empty() and expected.doubts.unseen.size == 3
 }
 
 test "a wrong guess foretells another" {
-  today = sample_day([8, 19, 20, 22], you: 14)
+  today = domino_day()
   expect Forecast.new(today, Notebook.new([dot, ada, bix, cal]), :crowd(ada)).watchers == [dot]
 }
 
 test "what she has witnessed is no longer a guess" {
-  var today = sample_day([8, 19, 20, 22], you: 14), notes = Notebook.new([ada, bix, cal, dot])
+  var today = domino_day(), notes = Notebook.new([ada, bix, cal, dot])
   for _ in 0..3 { notes.record(today.play(plain_order(), :wait)) }
   expect Forecast.new(today, notes, :crowd(ada)).doubts.unseen.is_empty()
 }

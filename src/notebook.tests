@@ -1,4 +1,4 @@
-import ./fixtures { ada, bix, cal, dot, plain_order, sample_day }
+import ./fixtures { ada, bix, cal, domino_day, dot, plain_order, sample_day }
 import ./flock { Side, Squabble }
 
 // Ada, Bix and Cal sit together at the right of the tree.
@@ -24,7 +24,7 @@ test "a result that's seen again is listed once" {
 }
 
 test "only the part of a chain that's in sight is recorded" {
-  var today = sample_day([8, 19, 20, 22], you: 7)
+  var today = domino_day(you: 7)
   var notebook = Notebook.new(today.birds())
   turn = today.play(plain_order(), :crowd(ada))
   notebook.record(turn)

@@ -1,5 +1,5 @@
 import random
-import ./fixtures { ada, bix, cal, dot, numbered, plain_order, sample_day }
+import ./fixtures { ada, bix, cal, domino_day, dot, numbered, plain_order, sample_day }
 import ./flock { Bird, PeckingOrder, Side, Squabble }
 import ./puzzle
 import ./two_flocks
@@ -11,13 +11,13 @@ fn Rehearsal.matches(self) -> List<(Bird, Bird)> {
 }
 
 test "an empty plan leaves things as they stand" {
-  today = sample_day([8, 19, 20, 22], you: 14)
+  today = domino_day()
   blank = Rehearsal.new(today, plain_notes(), [])
   expect blank.day() == today and blank.refusal is none and blank.doubts.unseen.is_empty()
 }
 
 test "it stands before a step that can't be done, and a new step replaces the rest" {
-  today = sample_day([8, 19, 20, 22], you: 14)
+  today = domino_day()
   stuck = Rehearsal.new(today, plain_notes(), [:wait, :crack, :crowd(ada)])
   expect stuck.steps.size == 3 and stuck.steps_done() == 1 and stuck.refusal == :not_at_nut
   expect stuck.day().turn == 1
@@ -28,7 +28,7 @@ test "it stands before a step that can't be done, and a new step replaces the re
 }
 
 test "only tricks count on results, and only real bickering shows them" {
-  var today = sample_day([8, 19, 20, 22], you: 14), notes = plain_notes()
+  var today = domino_day(), notes = plain_notes()
   expect Rehearsal.new(today, notes, [:wait, :wait, :wait]).doubts.unseen.is_empty()
   expect Rehearsal.new(today, notes, [:wait, :wait, :wait, :crowd(ada)]).matches()
     == [(ada, bix), (bix, cal), (cal, dot)]

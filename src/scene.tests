@@ -1,4 +1,4 @@
-import ./fixtures { ada, plain_order, sample_day }
+import ./fixtures { ada, domino_day, plain_order }
 
 fn drawn(picture: Scene) -> List<Text> {
   var frame = Frame.new((width, height))
@@ -7,7 +7,7 @@ fn drawn(picture: Scene) -> List<Text> {
 }
 
 test "the tree shows what's in sight, who watches the nut and who will bicker" {
-  expect drawn(Scene.of(sample_day([8, 19, 20, 22], you: 14))) == [
+  expect drawn(Scene.of(domino_day())) == [
     `                   (O> !`,
     ` .&%&.      ,%&%,  /)) Dot  .&%&.      ,%&%,   &%.&%`,
     `─────9────────23──/─"──22───────21───────12───────4───`,
@@ -24,7 +24,7 @@ test "the tree shows what's in sight, who watches the nut and who will bicker" {
 }
 
 test "a preening bird shows how long it has left" {
-  var today = sample_day([8, 19, 20, 22], you: 14)
+  var today = domino_day()
   _ = today.play(plain_order(), :crowd(ada))
   _ = today.play(plain_order(), :wait)
   expect drawn(Scene.of(today))[0].trim() == "(-> z5   (-> z5"

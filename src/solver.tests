@@ -1,4 +1,4 @@
-import ./fixtures { ada, bix, cal, dot, numbered, plain_order, sample_day, sample_tree }
+import ./fixtures { ada, bix, cal, domino_day, dot, numbered, plain_order, sample_day, sample_tree }
 
 test "an unwatched nut takes no trick" {
   lines = wins(sample_day([1, 7, 4, 3], you: 16), plain_order())
@@ -6,7 +6,7 @@ test "an unwatched nut takes no trick" {
 }
 
 test "it finds a chain through all the watchers, and every line that it finds wins" {
-  dawn = sample_day([8, 19, 20, 22], you: 14)
+  dawn = domino_day()
   lines = wins(dawn, plain_order())
   expect lines.any(line => line.actions[0] == :crowd(ada) and line.longest_chain == 4)
   expect lines.all(line => is_winning(dawn, plain_order(), line.actions))
@@ -20,7 +20,7 @@ test "a watched nut can't be won with no tricks" {
 }
 
 test "a plan can clear the nut without winning it" {
-  dawn = sample_day([8, 19, 20, 22], you: 14)
+  dawn = domino_day()
   expect clears_the_nut(dawn, plain_order(), [:wait, :crowd(ada), :crack])
   expect not clears_the_nut(dawn, PeckingOrder { ladder: [dot, ada, bix, cal] }, [:crowd(ada)])
 }

@@ -1,4 +1,4 @@
-import ./fixtures { ada, bix, cal, dot, numbered, plain_order, sample_day }
+import ./fixtures { ada, bix, cal, domino_day, dot, numbered, plain_order, sample_day }
 import ./flock { Bird, PeckingOrder }
 
 fn told(take today: day.Day, deed: Action, take pairs: List<(Bird, Bird)> = []) -> List<Text> {
@@ -7,7 +7,7 @@ fn told(take today: day.Day, deed: Action, take pairs: List<(Bird, Bird)> = []) 
 }
 
 test "a chain is told only as far as she can see" {
-  expect told(sample_day([8, 19, 20, 22], you: 7), :crowd(ada)) == [
+  expect told(domino_day(you: 7), :crowd(ada)) == [
     "You lean on Ada, who leaves in a huff.",
     "Ada ousts Bix from 19.",
     "Bix flaps off to 20, behind the leaves.",

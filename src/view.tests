@@ -1,5 +1,5 @@
 import random
-import ./fixtures { ada, plain_order, sample_day }
+import ./fixtures { ada, domino_day, plain_order }
 import ./players { Player }
 
 test "the first screen shows the tree, the watchers and the keys" {
@@ -162,7 +162,7 @@ test "the forecast promises the nut only if she could get to it in time" {
 }
 
 test "when it's too late for the nut, a trick that she still has isn't called spent" {
-  var today = sample_day([8, 19, 20, 22], you: 14)
+  var today = domino_day()
   for action in [day.Action.crowd(ada), :wait, :wait] { _ = today.play(plain_order(), action) }
   expect ink.plain(status(today, Notebook.new(today.birds())))
     == "Nobody is watching, but not for long enough."
