@@ -1,9 +1,9 @@
 // Compares carrying out a random plan with typing its steps, one at a time.
 import random
 import ./day { Action, Day }
+import ./fixtures { random_outing }
 import ./players { Player }
 import ./tree { Perch }
-import ./two_flocks
 
 fn positions(today: Day) -> (Perch, List<(Perch, Size)>) {
   (today.you, today.birds().map(bird => (today.perches[bird], today.preening_left(bird))))
@@ -33,8 +33,7 @@ test "rehearsing changes nothing, and g does what typing would, up to the first 
     warm_up = "r{sorting}{"hjkl."[rng.below(6)..]}"
     expect planner.press(warm_up) == typist.press(warm_up)
 
-    outing =
-      two_flocks.random_outing(typist.app.game.day, typist.app.game.notebook.guess(), edit rng)
+    outing = random_outing(typist.app.game.day, typist.app.game.notebook.guess(), edit rng)
     steps = outing[..rng.between(1, outing.size)]
     _ = planner.press("px")
     for step in steps { planner.type_action(step) }

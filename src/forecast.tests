@@ -1,4 +1,6 @@
-import ./fixtures { ada, bix, cal, could_open_nut, domino_day, dot, plain_order, sample_day }
+import ./fixtures {
+  ada, bix, cal, could_open_nut, domino_day, dot, plain_order, plant_note, sample_day,
+}
 import ./flock { Bird, Outcome, PeckingOrder, Side }
 import ./puzzle
 
@@ -25,8 +27,7 @@ test "a result that a chain counts on twice is listed once" {
   eko: Bird = 4
   order = PeckingOrder { ladder: [eko, ada, bix, cal, dot], pairs: [(ada, dot)] }
   var today = sample_day([12, 21, 16, 22, 23], you: 10), notes = Notebook.new(order.ladder)
-  backed = order.squabble(today.perches, dot, bix)
-  notes.record(day.Turn { events: [:bickered(backed)], seen_from: backed.perch })
+  plant_note(edit notes, order.squabble(today.perches, dot, bix).outcome)
 
   loss = order.squabble(today.perches, cal, eko)
   expect Forecast.new(today, notes, :crowd(cal)).doubts.unseen

@@ -1,5 +1,5 @@
 import random
-import ./tree { Direction }
+import ./fixtures { random_outing, trickless_actions }
 import ./two_flocks
 
 test "a new day puts the flock and her tricks back, and keeps the notebook" {
@@ -29,8 +29,7 @@ test "the truth explains every note, whatever she does" {
   truth = game.secret.order
   for _ in 0..2000 {
     if game.day.is_over() { game.start_next_day() }
-    walks = Direction.all.map(direction => Action.sidle(direction))
-    actions = walks + game.day.possible_crowds() + game.day.possible_scraps() + [:wait, :crack]
+    actions = trickless_actions + game.day.possible_crowds() + game.day.possible_scraps()
     _ = game.play(actions[rng.below(actions.size)]) catch _ { continue }
   }
 
@@ -63,7 +62,7 @@ test "two orders give the same screens, if the moves and the witnessed results a
   for number in 1..=5 {
     game = Game.new(1, number)
     for _ in 0..12 {
-      actions = two_flocks.random_outing(game.day, game.secret.order, edit rng)
+      actions = random_outing(game.day, game.secret.order, edit rng)
       hidden += expect_no_leak(game, actions, edit rng)
     }
 

@@ -1,5 +1,5 @@
-import ./fixtures { ada, bix, cal, domino_day, dot, plain_order, sample_day }
-import ./flock { Side, Squabble }
+import ./fixtures { ada, bix, cal, domino_day, dot, plain_order, plant_note, sample_day }
+import ./flock { Side }
 
 // Ada, Bix and Cal sit together at the right of the tree.
 fn after_watching(order: PeckingOrder, you: Int) -> Notebook {
@@ -48,9 +48,8 @@ test "a result is a misfit until the ladder explains it" {
 test "a repeat of a contradicted result is on neither list" {
   (single, pair) = (Side { bird: ada }, Side { bird: bix, ally: cal })
   held = Outcome { challenger: pair, holder: single, challenger_won: false }
-  perch = fixtures.numbered(1)
   var notebook = Notebook.new(plain_order().ladder)
-  notebook.record(Turn { events: [:bickered(Squabble { perch, outcome: held })], seen_from: perch })
+  plant_note(edit notebook, held)
 
   ousted = Outcome { ..held, challenger_won: true }
   led_by_cal = Outcome { ..ousted, challenger: Side { bird: cal, ally: bix } }

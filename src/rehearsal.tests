@@ -1,8 +1,9 @@
 import random
-import ./fixtures { ada, bix, cal, domino_day, dot, numbered, plain_order, sample_day }
-import ./flock { Bird, PeckingOrder, Side, Squabble }
+import ./fixtures {
+  ada, bix, cal, domino_day, dot, numbered, plain_order, plant_note, random_outing, sample_day,
+}
+import ./flock { Bird, PeckingOrder, Side }
 import ./puzzle
-import ./two_flocks
 
 fn plain_notes() -> Notebook { Notebook.new(plain_order().ladder) }
 
@@ -52,13 +53,12 @@ test "a result that two tricks count on is listed once, whichever bird starts it
 // Returns the notes of someone who has the ranks right, and has seen each pair back each other up.
 fn true_notes(truth: PeckingOrder) -> Notebook {
   var notes = Notebook.new(truth.ladder)
-  perch = numbered(1)
   for (bird, mate) in reverse truth.pairs {
     rival = truth.ladder.first_where(other => other != bird and other != mate)
       else panic("a flock is more than a pair")
     (challenger, holder) = (Side { bird: mate, ally: bird }, Side { bird: rival })
     outcome = Outcome { challenger, holder, challenger_won: truth.beats(challenger, holder) }
-    notes.record(day.Turn { events: [:bickered(Squabble { perch, outcome })], seen_from: perch })
+    plant_note(edit notes, outcome)
   }
 
   notes
@@ -70,7 +70,7 @@ test "if her guess is the true order, every step goes as rehearsed" {
   notes = true_notes(secret.order)
   var rng = random.new(0), plans: List<List<Action>> = [secret.solution]
   for _ in 0..200 {
-    plans.push(two_flocks.random_outing(secret.dawn, secret.order, edit rng))
+    plans.push(random_outing(secret.dawn, secret.order, edit rng))
   }
 
   for steps in plans {

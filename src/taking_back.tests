@@ -1,11 +1,11 @@
 // Taking back a real turn, by the keys and the screens.
 import random
 import ./day { Action }
+import ./fixtures { random_outing }
 import ./ink
 import ./players { Player }
 import ./puzzle
 import ./replay
-import ./two_flocks
 
 const taken_back = "You take back a turn."
 const at_dawn = "There's nothing to take back."
@@ -186,7 +186,7 @@ test "however she plays and takes back, the day is as if she had played only the
     dawn = copy careful.app
     var kept = List<Action>()
     for _ in 0..12 {
-      outing = two_flocks.random_outing(player.app.game.day, truth, edit rng)
+      outing = random_outing(player.app.game.day, truth, edit rng)
       for action in outing { player.type_action(action) }
       kept += outing
 
@@ -217,7 +217,7 @@ test "taking back a turn and doing it again leaves the whole game as it was" {
   var player = Player.new(number), rng = random.new(0)
   var outings: List<List<Action>> = [secret.solution[..secret.solution.size - 1]]
   for _ in 0..20 {
-    outings.push(two_flocks.random_outing(secret.dawn, secret.order, edit rng))
+    outings.push(random_outing(secret.dawn, secret.order, edit rng))
   }
 
   for outing in outings {

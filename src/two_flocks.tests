@@ -7,23 +7,8 @@ import ./flock { Bird, PeckingOrder, Squabble }
 import ./game { Game }
 import ./ink { Phrase }
 import ./replay
-import ./tree { Direction, Perch }
+import ./tree { Perch }
 import ./view
-
-// Returns a few possible actions, with a trick now and then.
-pub fn random_outing(take today: Day, order: PeckingOrder, edit rng: Rng) -> List<Action> {
-  var actions = List<Action>()
-  while actions.size < 8 and not today.is_over() {
-    tricks = today.possible_crowds() + today.possible_scraps()
-    others = Direction.all.map(way => Action.sidle(way)) + [:wait, :crack]
-    choices = if not tricks.is_empty() and rng.below(3) == 0 { tricks } else { others }
-    action = choices[rng.below(choices.size)]
-    _ = today.play(order, action) catch _ { continue }
-    actions.push(action)
-  }
-
-  actions
-}
 
 // Returns the turns up to the first action that's refused.
 fn turns(take today: Day, order: PeckingOrder, actions: [Action]) -> List<Turn> {
