@@ -1,10 +1,10 @@
 // What a forecast or a rehearsal says of the squabbles that it counts on, by the keys and the
 // screens.
-import ./players { Player }
+import ./players { Player, rows_below_tree }
 
 // Returns the lists that end the text below the tree.
 fn lists_on(screen: Str) -> Text {
-  text = players.rows_below_tree(screen).join(" ")
+  text = rows_below_tree(screen).join(" ")
   start = text.find_bytes("You saw") else text.find_bytes("You haven't seen") else text.size
   text[start..]
 }

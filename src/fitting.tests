@@ -1,13 +1,9 @@
 // All that the game says can be read at 80 by 24.
 import random
 import ./ink
-import ./players { Player }
+import ./players { Player, page_down, page_up, rows_below_tree, scroll_bar }
 import ./puzzle
 import ./story
-
-const page_up = "\x1b[5~"
-const page_down = "\x1b[6~"
-const scroll_bar = "┃"
 
 // Long forecasts are rare, and it took a search to find this ladder.
 fn long_winded_player() -> Player {
@@ -20,7 +16,7 @@ fn long_winded_player() -> Player {
 fn read_on(edit player: Player) -> Text {
   var rows = List<Text>(), previous = "", screen = player.press("")
   while screen != previous {
-    for row in players.rows_below_tree(screen) { rows.push_unique(row) }
+    for row in rows_below_tree(screen) { rows.push_unique(row) }
     previous = replace(edit screen, player.press(page_down))
   }
 
@@ -75,10 +71,10 @@ test "every forecast reads the same at 80 by 24 as in a tall window" {
       top = player.aim(ink.plain(story.action(today.tree, trick)))
       paged = read_on(edit player)
       player.session.resize((80, 100))
-      whole = players.rows_below_tree(player.press("")).join(" ")
+      whole = rows_below_tree(player.press("")).join(" ")
       expect paged == whole
 
-      has_more = players.rows_below_tree(top).join(" ") != whole
+      has_more = rows_below_tree(top).join(" ") != whole
       expect top.contains(scroll_bar) == has_more
       if has_more { long_ones += 1 }
 

@@ -1,5 +1,6 @@
 // Plays the game by its keys, for the screen tests. A Session runs the view with no terminal.
 import extra/term_ui as ui
+import extra/tui { Frame }
 import ./app { App }
 import ./attempt
 import ./day { Action }
@@ -10,28 +11,44 @@ import ./puzzle { TreeNumber }
 import ./scene
 import ./story
 import ./tree
-import ./two_flocks
 import ./view
+
+pub const page_up = "\x1b[5~"
+pub const page_down = "\x1b[6~"
+pub const scroll_bar = "┃"
+
+pub table key_for(action: Action) -> Str {
+  :wait          => "."
+  :sidle(:left)  => "h"
+  :sidle(:down)  => "j"
+  :sidle(:up)    => "k"
+  :sidle(:right) => "l"
+  :crack         => "e"
+  :crowd(_)      => "c"
+  :drop_scrap(_) => "d"
+}
 
 pub data Player { app: App, session: ui.Session }
 
+// Starts as the program does, with the page of rules open.
+pub fn Player.at_rules(take game: Game) -> Player {
+  Player { app: App.new(game), session: ui.Session.new((80, 24)) }
+}
+
 // In tree 3 of forest 1, Dot and Flo are mates, and she wins by crowding Flo.
 pub fn Player.new(tree_number: TreeNumber = 3, seed: u32 = 1) -> Player {
-  var player = Player {
-    app: App.new(Game.new(seed, tree_number)),
-    session: ui.Session.new((80, 24)),
-  }
-
+  var player = Player.at_rules(Game.new(seed, tree_number))
   _ = player.press(" ")  // This closes the rules.
   player
 }
 
-// Returns the text on the screen after these keys are typed.
-pub fn Player.press(edit self, typed: Str) -> Text {
+pub fn Player.frame_after(edit self, typed: Str) -> Frame {
   @session.send_keys(typed, uses_alt: false)
-  frame = @session.render((edit provider) => with ui.View = edit provider { view.show(edit @app) })
-  frame.text()
+  @session.render((edit provider) => with ui.View = edit provider { view.show(edit @app) })
 }
+
+// Returns the text on the screen after these keys are typed.
+pub fn Player.press(edit self, typed: Str) -> Text { @frame_after(typed).text() }
 
 // Carries each bird up to its place in the notebook. `names` has the top bird first.
 pub fn Player.sort(edit self, names: Str) -> Text {
@@ -66,7 +83,7 @@ pub fn Player.type_action(edit self, action: Action) {
     _ = @play_trick(ink.plain(story.action(@app.game.day.tree, action)))
     if @app.mode is :replaying(_) { _ = @press(" ") }
   } else {
-    _ = @press(two_flocks.key_for(action))
+    _ = @press(key_for(action))
   }
 }
 
@@ -101,7 +118,7 @@ pub fn Player.carry_out(edit self) -> Text {
 
 // Returns the rows of text between the tree and the hints, without any scroll bar.
 pub fn rows_below_tree(screen: Str) -> List<Text> {
-  rows = screen.replace("┃", "").lines().map(row => "{row.trim()}")
+  rows = screen.replace(scroll_bar, "").lines().map(row => "{row.trim()}")
   rows[scene.height + 3..rows.size - 1].filter(row => not row.is_empty())
 }
 

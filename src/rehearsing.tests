@@ -1,6 +1,6 @@
 // Rehearsing a plan and carrying it out, by the keys and the screens.
 import ./ink
-import ./players { Player }
+import ./players { Player, keys_but_q, page_down, page_up, scroll_bar }
 import ./story
 
 const true_ranks = "Ada Dot Bix Cal Eko"  // in tree 1 of forest 1
@@ -90,7 +90,7 @@ test "a plan of 60 steps scrolls, and opens at its marked step or its last" {
   expect steps_on(newest).has("60. wait")
 
   var listed = Set.of(steps_on(newest))
-  for _ in 0..4 { listed.extend(steps_on(player.press("\x1b[5~"))) }
+  for _ in 0..4 { listed.extend(steps_on(player.press(page_up))) }
   expect listed == Set.of(List.filled_by(60, index => "{index + 1}. wait"))
   expect player.press("pp") == newest
   expect player.press("p{".".repeat(30)}p").contains("✗ 31. wait")
@@ -102,7 +102,7 @@ test "all that a long plan counts on can be read after its steps" {
   screen = player.press("pkd\rcl\r" + ".".repeat(57))
   sentence = story.doubt_lines(player.app.rehearsal().doubts).map(ink.plain).join(" ")
   expect player.app.plan.size == 60 and sentence.size > 80
-  expect screen.replace("┃", "").words().list().join(" ").contains("60. wait {sentence}")
+  expect screen.replace(scroll_bar, "").words().list().join(" ").contains("60. wait {sentence}")
 }
 
 test "she rehearses two tricks with the mates that she has seen, and takes steps back" {
@@ -229,7 +229,7 @@ test "while a plan plays, q quits, and other keys only hurry it" {
   _ = patient.carry_out()
 
   var player = Player.new(1)
-  for key in players.keys_but_q() + ["\x1b[5~", "\x1b[6~"] {
+  for key in keys_but_q() + [page_up, page_down] {
     player.app = ready
     expect player.press("g{key}").contains("Feathers fly!")
     expect player.press(key).contains("The best nut is yours") and player.app == patient.app

@@ -3,7 +3,7 @@ import random
 import ./day { Action }
 import ./fixtures { random_outing }
 import ./ink
-import ./players { Player }
+import ./players { Player, page_up }
 import ./puzzle
 import ./replay
 
@@ -156,7 +156,7 @@ test "events that she has scrolled back are still shown once later ones are take
   var player = Player.new(1), unscrolled = Player.new(1)
   _ = player.press(".".repeat(40))
   _ = unscrolled.press(".".repeat(40))
-  expect player.press("\x1b[5~") != unscrolled.press("")
+  expect player.press(page_up) != unscrolled.press("")
   for typed in ["u".repeat(each(20, 40)), ".".repeat(15)] {
     expect player.press(typed) == unscrolled.press(typed)
   }

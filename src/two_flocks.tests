@@ -1,14 +1,12 @@
 // Helpers to play one day in two flocks that she can't tell apart, and to compare their screens.
 import random { Rng }
-import extra/term_ui as ui
-import ./app { App }
 import ./day { Action, Day, Event, Turn }
 import ./flock { Bird, PeckingOrder, Squabble }
 import ./game { Game }
 import ./ink { Phrase }
+import ./players { Player, key_for, page_down }
 import ./replay
 import ./tree { Perch }
-import ./view
 
 // Returns the turns up to the first action that's refused.
 fn turns(take today: Day, order: PeckingOrder, actions: [Action]) -> List<Turn> {
@@ -66,35 +64,17 @@ pub fn differences(
   List.filled_by(ones.size, index => (ones[index], others[index])).filter(pair => pair.0 != pair.1)
 }
 
-type Window { app: App, session: ui.Session }
-
-fn Window.new(take game: Game) -> Window {
-  Window { app: App.new(game), session: ui.Session.new((80, 24)) }
-}
-
 // Returns the screen's rows with their colors, a beat after the key is typed.
-fn Window.press(edit self, key: Str) -> List<Phrase> {
-  @session.send_keys(key, uses_alt: false)
-  @session.advance(replay.beat)
-  @session.render((edit provider) => with ui.View = edit provider { view.show(edit @app) }).runs()
+fn colored_screen(edit player: Player, key: Str) -> List<Phrase> {
+  player.session.advance(replay.beat)
+  player.frame_after(key).runs()
 }
 
-type Twins { one: Window, other: Window }
+type Twins { one: Player, other: Player }
 
 fn Twins.press(edit self, key: Str) {
-  expect @one.press(key) == @other.press(key)
+  expect colored_screen(edit @one, key) == colored_screen(edit @other, key)
   expect @one.app.log == @other.app.log  // Some of it may have scrolled off the screen.
-}
-
-pub table key_for(action: Action) -> Str {
-  :wait          => "."
-  :sidle(:left)  => "h"
-  :sidle(:down)  => "j"
-  :sidle(:up)    => "k"
-  :sidle(:right) => "l"
-  :crack         => "e"
-  :crowd(_)      => "c"
-  :drop_scrap(_) => "d"
 }
 
 // For a trick, this looks at the forecast of every choice, and then at each picture of the replay.
@@ -105,7 +85,7 @@ fn Twins.play(edit self, action: Action) {
   :aiming(aim) = copy @one.app.mode else panic("the trick can be aimed")
   index = aim.choices.find(action) else panic("the trick is one of the choices")
   for _ in 0..aim.choices.size + index {
-    for key in ["\x1b[6~", "\t"] { @press(key) }
+    for key in [page_down, "\t"] { @press(key) }
   }
 
   @press("\r")
@@ -119,7 +99,7 @@ fn Twins.play(edit self, action: Action) {
 fn Twins.browse(edit self) {
   @press("n")
   for _ in 0..@one.app.game.notebook.ladder.size { @press("j") }
-  for key in [" ", "k", " ", "\x1b[6~"] { @press(key) }
+  for key in [" ", "k", " ", page_down] { @press(key) }
   expect @one.app.mode is :writing(_)
 
   for key in ["n", "?"] { @press(key) }
@@ -149,7 +129,7 @@ fn Twins.sort_and_carry_out(edit self) {
 
 // Plays the actions by their keys in both games, and compares the screens after every key.
 pub fn expect_same_screens(one: Game, other: Game, actions: [Action]) {
-  var twins = Twins { one: Window.new(one), other: Window.new(other) }
+  var twins = Twins { one: Player.at_rules(one), other: Player.at_rules(other) }
   for key in ["", " "] { twins.press(key) }
   for index, action in actions {
     if index == actions.size / 2 { twins.browse() }
@@ -168,7 +148,7 @@ pub fn expect_same_screens(one: Game, other: Game, actions: [Action]) {
 
 // The same, but she rehearses the actions and then carries them out.
 pub fn expect_same_rehearsals(one: Game, other: Game, actions: [Action]) {
-  var twins = Twins { one: Window.new(one), other: Window.new(other) }
+  var twins = Twins { one: Player.at_rules(one), other: Player.at_rules(other) }
   twins.press(" ")
   twins.rehearse(actions)
   twins.sort_and_carry_out()

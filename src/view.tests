@@ -1,6 +1,6 @@
 import random
 import ./fixtures { ada, domino_day, plain_order }
-import ./players { Player }
+import ./players { Player, keys_but_q, page_down, page_up, scroll_bar }
 
 test "the first screen shows the tree, the watchers and the keys" {
   var player = Player.new()
@@ -53,7 +53,7 @@ test "in every mode, the game stands still while it's hidden, and she can still 
   expect player.press("").contains("Enlarge the window")
 
   before = copy player.app
-  for key in players.keys_but_q() {
+  for key in keys_but_q() {
     player.session.advance(replay.beat)
     expect player.press(key).contains("Enlarge the window")
     expect player.app == before and not player.session.has_quit()
@@ -116,8 +116,8 @@ test "a notebook that's longer than its page shows every result, and no other" {
   expect expected.size > min_rows
 
   var listed = Set<Text>()
-  for key in ["n", "\x1b[6~", "\x1b[6~", "\x1b[6~"] {
-    page = player.press(key).replace("┃", "")  // without its scroll bar
+  for key in ["n", page_down, page_down, page_down] {
+    page = player.press(key).replace(scroll_bar, "")
     cells = page.split_text("│").map(cell => "{cell.trim()}")
     listed.extend(cells.filter(cell => cell.contains(" beat ") or cell.contains(" held off ")))
   }
@@ -198,7 +198,7 @@ test "the rules fit on the screen, and reading them takes no time" {
 test "any keys at any size leave the game running" {
   set_time_limit(120s)
   var player = Player.new(each(1, 2, 5)), rng = random.new(0)
-  typed = ["h", "j", "k", "l", " ", "c", "d", "e", "n", "?", "\r", "\r", "\t", "\x1b[5~", "é"]
+  typed = ["h", "j", "k", "l", " ", "c", "d", "e", "n", "?", "\r", "\r", "\t", page_up, "é"]
     + each([], ["p", "p", "u", "x", "g", "\x1b"])
   for _ in 0..20 {
     player.session.resize((rng.between(70, 200), rng.between(20, 70)))
