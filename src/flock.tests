@@ -35,3 +35,10 @@ test "mates that squabble with each other go by rank" {
   outcome = order_with((bix, cal)).squabble(huddle(), bix, cal).outcome
   expect outcome.winner() == Side { bird: bix } and outcome.loser() == Side { bird: cal }
 }
+
+test "holding off a pair doesn't show that a bird could oust them" {
+  (single, pair) = (Side { bird: ada }, Side { bird: bix, ally: dot })
+  held = Outcome { challenger: pair, holder: single, challenger_won: false }
+  ousted = Outcome { challenger: single, holder: pair, challenger_won: true }
+  expect ousted.implies(held) and not held.implies(ousted)
+}

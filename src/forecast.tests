@@ -1,7 +1,7 @@
 import ./fixtures {
   ada, bix, cal, could_open_nut, domino_day, dot, plain_order, plant_note, sample_day,
 }
-import ./flock { Bird, Outcome, PeckingOrder, Side }
+import ./flock { Bird, PeckingOrder }
 import ./puzzle
 
 test "a right guess foretells the chain" {
@@ -34,13 +34,6 @@ test "a result that a chain counts on twice is listed once" {
       .count(outcome => outcome == loss.outcome)
     == 1
   expect today.play(order, :crowd(cal)).squabbles().count(squabble => squabble == loss) == 2
-}
-
-test "holding off a pair doesn't show that a bird could oust them" {
-  (single, pair) = (Side { bird: ada }, Side { bird: bix, ally: dot })
-  held = Outcome { challenger: pair, holder: single, challenger_won: false }
-  ousted = Outcome { challenger: single, holder: pair, challenger_won: true }
-  expect ousted.implies(held) and not held.implies(ousted)
 }
 
 test "a trick frees the nut exactly if sidles, waits and cracks could then open it" {

@@ -139,28 +139,6 @@ test "results that her order can't explain are flagged" {
   expect player.press("n").contains("These don't fit your order")
 }
 
-test "the forecast follows her guess, and not the truth" {
-  var player = Player.new()
-  screen = player.press("kcl")
-  expect screen.contains("Flo→6.") and screen.contains("↓Flo")
-  expect screen.contains("You haven't seen Flo v Cal and Flo v Dot.")
-
-  // She moves Flo to the top of her ladder.
-  expect player.press("\x1bnjjjjj kkkkkncl").contains("Flo→23, Cal→21 and Dot→19.")
-}
-
-test "the forecast promises the nut only if she could get to it in time" {
-  var player = Player.new(1, seed: 2)
-  _ = player.sort("Bix Ada Cal Dot Eko")
-  _ = player.press(each("", "p"))  // It's the same in a rehearsal.
-  too_far = player.aim("crowd Bix")
-  expect too_far.contains("Nobody would be watching, but not for long enough.")
-  expect not too_far.contains("Nobody would be left")
-
-  _ = player.press("\x1bh")
-  expect player.aim("crowd Bix").contains("Nobody would be left watching the nut!")
-}
-
 test "when it's too late for the nut, a trick that she still has isn't called spent" {
   var today = domino_day()
   for action in [day.Action.crowd(ada), :wait, :wait] { _ = today.play(plain_order(), action) }

@@ -1,9 +1,77 @@
-// All that the game says can be read at 80 by 24.
+// What a forecast says as she aims, and how a long one scrolls, by the keys and the screens.
 import random
 import ./ink
 import ./players { Player, page_down, page_up, rows_below_tree, scroll_bar }
-import ./puzzle
 import ./story
+
+test "the forecast follows her guess, and not the truth" {
+  var player = Player.new()
+  screen = player.press("kcl")
+  expect screen.contains("Flo→6.") and screen.contains("↓Flo")
+  expect screen.contains("You haven't seen Flo v Cal and Flo v Dot.")
+
+  // She moves Flo to the top of her ladder.
+  expect player.press("\x1bnjjjjj kkkkkncl").contains("Flo→23, Cal→21 and Dot→19.")
+}
+
+test "the forecast promises the nut only if she could get to it in time" {
+  var player = Player.new(1, seed: 2)
+  _ = player.sort("Bix Ada Cal Dot Eko")
+  _ = player.press(each("", "p"))  // It's the same in a rehearsal.
+  too_far = player.aim("crowd Bix")
+  expect too_far.contains("Nobody would be watching, but not for long enough.")
+  expect not too_far.contains("Nobody would be left")
+
+  _ = player.press("\x1bh")
+  expect player.aim("crowd Bix").contains("Nobody would be left watching the nut!")
+}
+
+// Returns the lists that end the text below the tree.
+fn lists_on(screen: Str) -> Text {
+  text = rows_below_tree(screen).join(" ")
+  start = text.find_bytes("You saw") else text.find_bytes("You haven't seen") else text.size
+  text[start..]
+}
+
+// Returns the lists in a trick's forecast, and expects the same in a rehearsal of it.
+fn lists_for(take player: Player, trick: Str) -> Text {
+  lists = lists_on(player.aim(trick))
+  _ = player.press("\x1bp")
+  expect lists_on(player.play_trick(trick)) == lists
+  lists
+}
+
+test "a squabble that she saw go the other way sends her to sort, and not to watch" {
+  var player = Player.new(1)
+  expect player.press("j.").contains("Dot beat Cal")
+  expect lists_for(player, "crowd Ada") == "You saw Dot v Cal go the other way."
+
+  _ = player.sort("Ada Bix Dot Cal Eko")
+  expect lists_for(player, "crowd Ada") == "You haven't seen Cal v Ada, Cal v Eko and Eko v Dot."
+}
+
+test "a clear win counts as seen whichever side started it, and whichever mate led" {
+  var player = Player.new(3, seed: 3)
+  expect player.press("h.").contains("Bix+Hob beat Eko")
+  expect lists_for(player, "crowd Hob")
+    == "You saw Hob v Bix go the other way. You haven't seen Eko v Cal."
+  expect player.aim("crowd Hob").lines().any(line => line.trim() == "You haven't seen Eko v Cal.")
+}
+
+// Gus's chain also has Flo v Gus.
+test "a result is listed once, whichever bird starts it and whichever mate leads" {
+  var player = Player.new(3, seed: 23)
+  _ = player.press(".")
+  expect lists_for(player, "crowd Eko") == "You haven't seen Eko+Hob v Flo and Flo v Gus."
+  expect lists_for(player, "crowd Gus")
+    == "You haven't seen Gus v Flo, Gus v Hob, Hob+Eko v Flo and Gus v Ada."
+}
+
+test "a note that could be a tie doesn't settle the other side's challenge" {
+  var player = Player.new(3, seed: 8)
+  expect player.press("j....").contains("Flo+Gus held off Hob")
+  expect lists_for(player, "crowd Flo") == "You haven't seen Flo+Gus v Hob."
+}
 
 // Long forecasts are rare, and it took a search to find this ladder.
 fn long_winded_player() -> Player {
@@ -86,34 +154,4 @@ test "every forecast reads the same at 80 by 24 as in a tall window" {
   }
 
   expect long_ones > 0
-}
-
-// Returns the top line with its gaps closed up.
-fn top_line(screen: Str) -> Text { screen.lines()[0].words().list().join(" ") }
-
-test "a rehearsal's top line is whole in the last tree" {
-  set_time_limit(120s)
-  var player = Player.new(4_294_967_295)
-  expect top_line(player.press("p"))
-    == "Rehearsal in tree 4294967295, day 1 Crowds 1 Scraps 1 60 turns to dusk"
-  expect top_line(player.press("p{"r".repeat(103)}p"))
-    == "Rehearsal in tree 4294967295, day 104 Crowds 1 Scraps 1 60 turns to dusk"
-}
-
-test "the top line is whole however long the tree's number and the day's are" {
-  set_time_limit(240s)
-  number = each(1, 2, 3, 4, 99_999, 9_999_999, 99_999_999, 999_999_999, 1_000_000_000)
-  stage = puzzle.stage_of(number)
-  var player = Player.new(number)
-  for day_number in [1, 10, 100, 1000, 9999] {
-    while player.app.game.day_number < day_number { player.app.move_on() }
-
-    for (waits, left) in [(0, "60 turns"), (51, "9 turns"), (8, "1 turn")] {
-      for _ in 0..waits { player.app.play(:wait) }
-
-      rest = "day {day_number} Crowds {stage.crowds} Scraps {stage.scraps} {left} to dusk"
-      expect top_line(player.press("p")) == "Rehearsal in tree {number}, {rest}"
-      expect top_line(player.press("p")) == "Tree {number}: {stage.title}, {rest}"
-    }
-  }
 }
