@@ -126,3 +126,27 @@ pub fn keys_but_q() -> List<Text> {
   printable = List.filled_by(95, index => "{Char(u8(32 + index))}").filter(key => key != "q")
   printable + ["\r", "\t", "\x1b", "\x1b[A", "\x1b[B", "\x1b[C", "\x1b[D"]
 }
+
+// Returns the numbered steps that are on the screen.
+pub fn steps_on(screen: Str) -> List<Text> {
+  cells = screen.replace("\n", "  ").split_text("  ").map(cell => "{cell.trim()}")
+  cells.filter(cell => cell.cut_text(". ") is (number, some(_)) and number.to_int() is not none)
+}
+
+pub const true_ranks = "Ada Dot Bix Cal Eko"  // in tree 1 of forest 1
+
+// These three steps leave her on the twig if she has the ranks right.
+pub fn rehearse_opening() -> Player {
+  var player = Player.new(1)
+  _ = player.press("pj")
+  _ = player.play_trick("crowd Ada")
+  _ = player.press("l")
+  player
+}
+
+pub fn rehearse_win() -> Player {
+  var player = rehearse_opening()
+  _ = player.sort(true_ranks)
+  _ = player.press("eee")
+  player
+}

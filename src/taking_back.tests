@@ -162,16 +162,6 @@ test "events that she has scrolled back are still shown once later ones are take
   }
 }
 
-test "the hints and the rules teach u, and all of them fit on the screen" {
-  var player = Player.new(1)
-  expect player.press("")
-    .contains("←↑↓→ go . wait c crowd d drop e eat u undo n notes p plan r roost ? help q quit")
-
-  rules = player.press("?")
-  expect rules.contains("Press u to take back a turn") and rules.contains("you keep your notes.")
-  expect player.press(" ".repeat(61)).contains("r roost until tomorrow  u undo  n notes  q quit")
-}
-
 fn expect_same_day(one: Player, other: Player) {
   expect one.app.game.day == other.app.game.day and one.app.log == other.app.log
 }

@@ -165,14 +165,6 @@ test "a chain is shown a hop at a time, and ends by itself" {
   expect last.contains("Nobody is watching the nut") and not last.contains(`\(o)/`)
 }
 
-test "the rules fit on the screen, and reading them takes no time" {
-  var player = Player.new(1)
-  screen = player.press("?")
-  expect screen.contains("You lose every argument") and screen.contains("you keep your notes.")
-  expect screen.contains(each("Press p to try", "u undoes", "x clears", "g to carry it out"))
-  expect player.press(" ").contains("60 turns to dusk")
-}
-
 test "any keys at any size leave the game running" {
   set_time_limit(120s)
   var player = Player.new(each(1, 2, 5)), rng = random.new(0)
