@@ -1,8 +1,10 @@
-// Helpers to play one day in two flocks that she can't tell apart, and to compare their screens.
+// No screen gives away the true order. These tests play one day in two flocks that she can't tell
+// apart, and compare their screens.
 import random { Rng }
 import ./day { Action, Day, Event, Turn }
+import ./fixtures { random_outing }
 import ./flock { Bird, PeckingOrder, Squabble }
-import ./game { Game }
+import ./game { Game, secret_of, with_true_order }
 import ./ink { Phrase }
 import ./players { Player, key_for, page_down }
 import ./replay
@@ -29,7 +31,7 @@ fn sightings(dawn: Day, order: PeckingOrder, actions: [Action]) -> List<Sighting
 }
 
 // Changes ranks and mates at random, and keeps each change that she wouldn't notice.
-pub fn lookalike(
+fn lookalike(
   dawn: Day,
   take order: PeckingOrder,
   actions: [Action],
@@ -53,7 +55,7 @@ pub fn lookalike(
 }
 
 // Returns each event that goes another way under the second order, with what it is there.
-pub fn differences(
+fn differences(
   dawn: Day,
   first: PeckingOrder,
   second: PeckingOrder,
@@ -128,7 +130,7 @@ fn Twins.sort_and_carry_out(edit self) {
 }
 
 // Plays the actions by their keys in both games, and compares the screens after every key.
-pub fn expect_same_screens(one: Game, other: Game, actions: [Action]) {
+fn expect_same_screens(one: Game, other: Game, actions: [Action]) {
   var twins = Twins { one: Player.at_rules(one), other: Player.at_rules(other) }
   for key in ["", " "] { twins.press(key) }
   for index, action in actions {
@@ -147,9 +149,48 @@ pub fn expect_same_screens(one: Game, other: Game, actions: [Action]) {
 }
 
 // The same, but she rehearses the actions and then carries them out.
-pub fn expect_same_rehearsals(one: Game, other: Game, actions: [Action]) {
+fn expect_same_rehearsals(one: Game, other: Game, actions: [Action]) {
   var twins = Twins { one: Player.at_rules(one), other: Player.at_rules(other) }
   twins.press(" ")
   twins.rehearse(actions)
   twins.sort_and_carry_out()
+}
+
+// Plays the actions in this game, and in one whose secret is as different as they allow. Returns
+// the events that differed, all of them out of sight.
+fn expect_no_leak(game: Game, actions: [Action], edit rng: Rng) -> List<(Event, Event)> {
+  (dawn, truth) = (secret_of(game).dawn, secret_of(game).order)
+  order = lookalike(dawn, truth, actions, edit rng)
+  expect order != truth
+
+  twin = with_true_order(game, order)
+  expect_same_screens(game, twin, actions)
+  expect_same_rehearsals(game, twin, actions)
+  differences(dawn, truth, order, actions)
+}
+
+test "two orders give the same screens, if the moves and the witnessed results are the same" {
+  set_time_limit(480s)
+  var rng = random.new(0), hidden = List<(Event, Event)>()
+  for number in 1..=5 {
+    game = Game.new(1, number)
+    for _ in 0..12 {
+      actions = random_outing(game.day, secret_of(game).order, edit rng)
+      hidden += expect_no_leak(game, actions, edit rng)
+    }
+
+    for _ in 0..3 {
+      hidden += expect_no_leak(game, secret_of(game).solution, edit rng)
+    }
+  }
+
+  // There was something to give away, in each kind of squabble that can be out of sight.
+  expect hidden.any(pair => pair.0 is :bickered(_))
+  expect hidden.any(pair => pair is (:hopped(one), :hopped(other)) and one.lost != other.lost)
+  expect hidden.any(pair => pair is (:hopped(one), :hopped(other)) and one.won != other.won)
+}
+
+test "dusk gives nothing away" {
+  var rng = random.new(0)
+  expect not expect_no_leak(Game.new(1, 3), List.filled(60, Action.wait), edit rng).is_empty()
 }
