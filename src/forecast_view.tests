@@ -14,6 +14,33 @@ test "the forecast follows her guess, and not the truth" {
   expect player.press("\x1bnjjjjj kkkkkncl").contains("Flo→23, Cal→21 and Dot→19.")
 }
 
+test "a forecast names the watchers that a crowd would leave, and the real bird may bump her" {
+  var player = Player.new(4)
+  _ = player.press("k")
+  expect rows_below_tree(player.aim("crowd Ivy"))[1..3]
+    == ["Ivy→16.", "Still watching the nut: Ada, Bix, Cal, Dot and Gus."]
+
+  _ = player.press("\r")
+  _ = player.watch_chain()
+  expect player.last_events(2) == [
+    "Ivy gives way to Ada+Flo, then settles on 16.",
+    "Ivy lands on your toes. You give way, to 17.",
+  ]
+}
+
+test "a forecast says if a scrap would move nobody, and dropping it wastes the trick" {
+  var player = Player.new(2)
+  rows = rows_below_tree(player.aim("drop a scrap on 7"))
+  expect rows.has("Nobody moves.") and rows.has("You haven't seen Eko v Bix and Cal v Bix.")
+
+  _ = player.press("\r")
+  screen = player.watch_chain()
+  expect player.last_events(2)
+    == ["Eko wants it, but gives way to Bix.", "Cal wants it, but gives way to Bix."]
+  expect rows_below_tree(screen)[0] == "Watching the nut: Ada, Cal and Dot. No tricks left."
+  expect screen.contains("59 turns to dusk")
+}
+
 test "the forecast promises the nut only if she could get to it in time" {
   var player = Player.new(1, seed: 2)
   _ = player.sort("Bix Ada Cal Dot Eko")

@@ -1,5 +1,5 @@
 // The line of hints and the page of rules.
-import ./players { Player }
+import ./players { Player, steps_on }
 
 test "the rules fit on the screen, and reading them takes no time" {
   var player = Player.new(1)
@@ -23,4 +23,15 @@ test "the hints teach the keys of a rehearsal, and fit on the screen" {
   var player = Player.new()
   expect player.press("").contains("p plan r roost ? help q quit")
   expect player.press("p").contains("u undo x clear g carry out n notes p leave PgUp PgDn scroll")
+}
+
+test "in a rehearsal, p, x and g only close the rules" {
+  var player = Player.new(1)
+  rehearsing = player.press("pj")
+  for key in ["p", "x", "g"] {
+    expect player.press("?").contains("You lose every argument")
+    expect player.press(key) == rehearsing and player.app.phase is :rehearsing
+  }
+
+  expect steps_on(rehearsing) == ["1. sidle down"]
 }

@@ -19,6 +19,16 @@ test "q quits, and the terminal is put back" {
   expect Stdout.out.contains("The Smallest Macaw") and Stdout.out.contains("--tree 1")
 }
 
+test "after she wins and flies on, quitting says how to come back to the new tree" {
+  run_as_written()
+  Env.arguments = ["--seed", "1", "--tree", "1"]
+  Stdin.after(1s, " jc\r")
+  Stdin.after(20s, "leee")  // The chain has ended by then.
+  Stdin.after(21s, "rq")
+  expect main() == 0
+  expect Stdout.out.ends_with("To come back to this tree: --seed 1 --tree 2\n")
+}
+
 test "Ctrl-C isn't a success" {
   run_as_written()
   Stdin.after(1s, "\x03")

@@ -43,6 +43,25 @@ test "she carries a bird up and down her ladder, which takes no time" {
   expect player.press("n").contains("8 Cal") and player.app.game.day.turn == 0
 }
 
+// Returns the headings and the results on the notebook's left page.
+fn results_on(screen: Str) -> List<Text> {
+  rows = screen.lines().filter_map(row => row.split_text("│").get(1).map(cell => "{cell.trim()}"))
+  rows.filter(row => not row.is_empty())
+}
+
+test "results are grouped by whether they fit, and whether they're about the chosen bird" {
+  var player = Player.new(1)
+  expect player.press("").contains("Nothing seen yet")
+  expect results_on(player.press("j.n"))
+    == ["These don't fit your order", "Dot beat Cal", "About Ada", "Ada beat Dot"]
+  expect results_on(player.press("j"))
+    == ["These don't fit your order", "Dot beat Cal", "About the others", "Ada beat Dot"]
+
+  screen = player.press("jj k")
+  expect results_on(screen) == ["About Dot", "Dot beat Cal", "Ada beat Dot"]
+  expect screen.contains("Fits all you've seen")
+}
+
 test "results that her order can't explain are flagged" {
   var player = Player.new(1)
   expect player.press(" ".repeat(20)).contains("1 result doesn't fit")

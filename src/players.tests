@@ -8,6 +8,7 @@ import ./flock
 import ./game { Game }
 import ./ink
 import ./puzzle { TreeNumber }
+import ./replay
 import ./scene
 import ./story
 import ./tree
@@ -96,6 +97,16 @@ pub fn Player.perches_of(self, names: Str) -> List<Int> {
       else panic("the flock has no {name}")
     today.tree.comfort(today.perches[bird])
   })
+}
+
+pub fn Player.last_events(self, count: Size) -> List<Text> {
+  @app.log.last_items(count).map(ink.plain)
+}
+
+// Lets time pass until a chain has been shown, and returns the screen after it.
+pub fn Player.watch_chain(edit self) -> Text {
+  while @press("").contains("Feathers fly!") { @session.advance(replay.beat) }
+  @press("")
 }
 
 // Lets time pass until a plan has been carried out, and returns each screen along the way.

@@ -2,15 +2,11 @@
 import random
 import ./day { Action }
 import ./fixtures { random_outing }
-import ./ink
 import ./players { Player, page_up }
 import ./puzzle
-import ./replay
 
 const taken_back = "You take back a turn."
 const at_dawn = "There's nothing to take back."
-
-fn last_event(player: Player) -> Text { ink.plain(player.app.log[player.app.log.size - 1]) }
 
 // Returns what's drawn above each of these birds' names in the tree, such as "!!" or "z3".
 fn marks_on(screen: Str, names: Str) -> List<Text> {
@@ -35,16 +31,12 @@ fn crowd_ada(edit player: Player) {
   expect player.play_trick("crowd Ada").contains("Feathers fly!")
 }
 
-fn let_chain_end(edit player: Player) {
-  while player.press("").contains("Feathers fly!") { player.session.advance(replay.beat) }
-}
-
 test "u takes back a turn and its events, and says so until the next key" {
   var player = Player.new(1)
   dawn = player.press("")
   _ = player.press("k")
   expect player.perches_of("you") == [9]
-  expect last_event(player) == "Squawks from behind the leaves. You can't see who gave way."
+  expect player.last_events(1) == ["Squawks from behind the leaves. You can't see who gave way."]
 
   screen = player.press("u")
   expect screen.contains(taken_back) and screen.contains("60 turns to dusk")
@@ -59,13 +51,13 @@ test "u takes back a turn and its events, and says so until the next key" {
 test "u mends a stray wait between cracks, but doesn't undo the win or the flight" {
   var player = Player.new(1)
   crowd_ada(edit player)
-  let_chain_end(edit player)
+  _ = player.watch_chain()
   expect player.press("lee.").contains("54 turns to dusk")
 
   screen = player.press("u")
   expect screen.contains("55 turns to dusk")
   expect marks_on(screen, "Ada Cal Dot Eko") == ["z3", "z3", "z3", "z3"]
-  expect last_event(player) == "You bite down, and the shell creaks: 2 of 3."
+  expect player.last_events(1) == ["You bite down, and the shell creaks: 2 of 3."]
   expect player.press("e").contains("The best nut is yours")
 
   won = copy player.app
@@ -79,13 +71,13 @@ test "u mends a stray wait between cracks, but doesn't undo the win or the fligh
 test "u doesn't undo a roost, and gives back a trick once its chain has ended or been skipped" {
   var player = Player.new(1)
   crowd_ada(edit player)
-  let_chain_end(edit player)
+  _ = player.watch_chain()
   morning = player.press("ru")
   expect morning.contains(at_dawn) and morning.contains("day 2")
 
   crowd_ada(edit player)
   if each(false, true) {
-    let_chain_end(edit player)
+    _ = player.watch_chain()
   } else {
     expect player.press("u").contains("Crowds 0   Scraps 0   58 turns")
     expect player.perches_of("Ada") == [23]

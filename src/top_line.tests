@@ -31,3 +31,15 @@ test "the top line is whole however long the tree's number and the day's are" {
     }
   }
 }
+
+test "the counts close up only where three spaces wouldn't fit" {
+  set_time_limit(120s)
+  var player = Player.new(4_294_967_295)
+  (wide, narrow) = ("Crowds 1   Scraps 1   60 turns to dusk", "Crowds 1 Scraps 1 60 turns to dusk")
+  while player.app.game.day_number < 999 { player.app.move_on() }
+  expect player.press("p").contains(wide)
+
+  real = player.press("pr")
+  expect real.contains("day 1000") and real.contains(wide)
+  expect player.press("p").contains(narrow)
+}

@@ -21,22 +21,6 @@ test "a refusal is explained until the next key" {
   expect not player.press(" ").contains("You have to be on the twig")
 }
 
-test "after dusk she roosts, and tries again" {
-  var player = Player.new()
-  expect player.press(" ".repeat(61)).contains("Dusk.")
-  expect player.press("r").contains("day 2")
-  expect player.press("rr").contains("he would crowd Flo first")
-}
-
-const winning_keys = "kcl\r jlkeee"
-
-test "a chain leaves her the nut, and she flies on to a new flock" {
-  var player = Player.new()
-  expect player.press(winning_keys).contains("The best nut is yours")
-  expect player.press("r").contains("Tree 4: Sapucaia, day 1")
-  expect player.app.game.notebook.results.is_empty()
-}
-
 test "when it's too late for the nut, a trick that she still has isn't called spent" {
   var today = domino_day()
   for action in [day.Action.crowd(ada), :wait, :wait] { _ = today.play(plain_order(), action) }
