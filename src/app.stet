@@ -1,11 +1,11 @@
 // The state of the interface, and what the player can do to it.
-import ./attempt { Attempt }
 import ./day { Action, Day, Refusal }
 import ./game { Game }
 import ./ink { Phrase, say }
 import ./puzzle
 import ./rehearsal { Rehearsal }
 import ./replay { Replay }
+import ./running_plan { RunningPlan }
 import ./story
 
 const no_steps = "Your plan has no steps."
@@ -22,11 +22,11 @@ pub fn Aim.moved_by(self, step: Int) -> Aim {
 // Her place on the notebook's ladder, and whether she has picked up that bird to move it.
 pub data Pencil { rung: Size = 0, is_carrying: Bool = false }
 
-pub type Mode = reading_rules | watching | aiming(Aim) | writing(Pencil) | replaying(Replay)
+pub type Mode = reading_rules | nothing_open | aiming(Aim) | writing(Pencil) | replaying(Replay)
 
 // Whether her actions are real, imagined or taken from her plan. She can aim, write or read the
 // rules in a rehearsal too.
-pub type Phase = playing | rehearsing | carrying_out(Attempt)
+pub type Phase = playing | rehearsing | carrying_out(RunningPlan)
 
 pub type App {
   pub readonly game: Game,
@@ -116,7 +116,7 @@ pub fn App.play(edit self, action: Action) {
       and @plan == old @plan
   }
 
-  @mode = :watching
+  @mode = :nothing_open
   if @phase is :rehearsing { @add_step(action) } else { @take_turn(action) }
 }
 
@@ -189,7 +189,7 @@ pub fn App.start_rehearsal(edit self) {
 
 pub fn App.end_rehearsal(edit self) {
   @phase = :playing
-  @mode = :watching
+  @mode = :nothing_open
 }
 
 fn App.add_step(edit self, step: Action) {
@@ -214,7 +214,7 @@ pub fn App.carry_out(edit self) {
   }
 
   claim before App.take_next_step(app) {
-    app.phase == :carrying_out(Attempt { rehearsed: (old self).rehearsal() })
+    app.phase == :carrying_out(RunningPlan { rehearsed: (old self).rehearsal() })
       and identical(app.game, old @game)
   }
 
@@ -224,18 +224,18 @@ pub fn App.carry_out(edit self) {
   } else if rehearsed.refusal is not none {
     @notice = "You can't carry out a plan that has a marked step."
   } else {
-    @phase = :carrying_out(Attempt { rehearsed })
+    @phase = :carrying_out(RunningPlan { rehearsed })
     @take_next_step()
   }
 }
 
-pub fn App.is_between_steps(self) -> Bool { @phase is :carrying_out(_) and @mode is :watching }
+pub fn App.is_between_steps(self) -> Bool { @phase is :carrying_out(_) and @mode is :nothing_open }
 
 pub fn App.take_next_step(edit self) {
   // It plays only the plan's next step, as typing it would, and only if all has gone as rehearsed.
   claim if old @phase is :carrying_out(current)
       and current.progress(old @game.day) is :next_step(step) {
-    advanced = Attempt { ..current, steps_done: current.steps_done + 1 }
+    advanced = RunningPlan { ..current, steps_done: current.steps_done + 1 }
     identical(@game, game_after(old @game, step))
       and (@phase is :playing or @phase == :carrying_out(advanced))
   } else {
@@ -244,7 +244,7 @@ pub fn App.take_next_step(edit self) {
 
   :carrying_out(current) = @phase else return
   if current.progress(@game.day) is :next_step(step) {
-    @phase = :carrying_out(Attempt { ..current, steps_done: current.steps_done + 1 })
+    @phase = :carrying_out(RunningPlan { ..current, steps_done: current.steps_done + 1 })
     @take_turn(step)
   }
 
@@ -262,7 +262,7 @@ fn App.finish_showing(edit self) {
     }
   }
 
-  @mode = :watching
+  @mode = :nothing_open
   :carrying_out(current) = @phase else return
   match current.progress(@game.day) {
     :next_step(_) => return

@@ -12,8 +12,8 @@ pub fn with_true_order(game: Game, order: PeckingOrder) -> Game {
 test "a new day puts the flock and her tricks back, and keeps the notebook" {
   var game = Game.new(1, 1)
   dawn = game.day
-  plan = game.secret.solution
-  for action in plan[..plan.size - 1] { _ = game.play(action) }
+  solution = game.secret.solution
+  for action in solution[..solution.size - 1] { _ = game.play(action) }
   notes = game.notebook
   game.start_next_day()
   expect game.day == dawn and game.day_number == 2

@@ -30,11 +30,11 @@ pub fn handle(edit app: App, event: tui.Event) -> Bool {
     _ if app.phase is :carrying_out(_) => app.hurry()
     :aiming(_) | :writing(_) if app.phase is :rehearsing and key is :char('p') =>
       app.end_rehearsal()
-    :watching if app.phase is :rehearsing => handle_rehearsing(edit app, key)
-    :watching => handle_in_tree(edit app, key)
+    :nothing_open if app.phase is :rehearsing => handle_rehearsing(edit app, key)
+    :nothing_open => handle_in_tree(edit app, key)
     :aiming(aim) => handle_aiming(edit app, aim, key)
     :writing(pencil) => handle_writing(edit app, pencil, key)
-    :reading_rules | :replaying(_) => app.mode = :watching
+    :reading_rules | :replaying(_) => app.mode = :nothing_open
   }
 
   true
@@ -67,7 +67,7 @@ fn handle_rehearsing(edit app: App, key: Key) {
 fn handle_aiming(edit app: App, aim: Aim, key: Key) {
   match key {
     :enter => app.play(aim.chosen())
-    :escape => app.mode = :watching
+    :escape => app.mode = :nothing_open
     :tab => app.mode = :aiming(aim.moved_by(1))
     else => if direction_of(key) is some(direction) {
       app.mode = :aiming(aim.moved_by(direction.branches + direction.spots))
@@ -77,7 +77,7 @@ fn handle_aiming(edit app: App, aim: Aim, key: Key) {
 
 fn handle_writing(edit app: App, pencil: Pencil, key: Key) {
   match key {
-    :char('n') | :escape => app.mode = :watching
+    :char('n') | :escape => app.mode = :nothing_open
     :char(' ') | :enter =>
       app.mode = :writing(Pencil { ..pencil, is_carrying: not pencil.is_carrying })
     else => if direction_of(key) is some(direction) { app.move_pencil(pencil, direction.branches) }
@@ -88,7 +88,7 @@ fn handle_writing(edit app: App, pencil: Pencil, key: Key) {
 pub fn hints(app: App) -> List<(Text, Text)> {
   match app.mode {
     _ if app.phase is :carrying_out(_) => [("space", "hurry"), ("q", "quit")]
-    :watching if app.phase is :rehearsing => [
+    :nothing_open if app.phase is :rehearsing => [
       ("←↑↓→ . c d e", "act"),
       ("u", "undo"),
       ("x", "clear"),
@@ -97,14 +97,14 @@ pub fn hints(app: App) -> List<(Text, Text)> {
       ("p", "leave"),
       ("PgUp PgDn", "scroll"),
     ]
-    :watching if app.game.day.is_won() => [("r", "fly to the next tree"), ("q", "quit")]
-    :watching if app.game.day.is_over() => [
+    :nothing_open if app.game.day.is_won() => [("r", "fly to the next tree"), ("q", "quit")]
+    :nothing_open if app.game.day.is_over() => [
       ("r", "roost until tomorrow"),
       ("u", "undo"),
       ("n", "notes"),
       ("q", "quit"),
     ]
-    :watching => [
+    :nothing_open => [
       ("←↑↓→", "go"),
       (".", "wait"),
       ("c", "crowd"),

@@ -2,13 +2,13 @@
 import extra/term_ui as ui
 import extra/tui { Frame }
 import ./app { App }
-import ./attempt
 import ./day { Action }
 import ./flock
 import ./game { Game }
 import ./ink
 import ./puzzle { TreeNumber }
 import ./replay
+import ./running_plan
 import ./scene
 import ./story
 import ./tree
@@ -113,7 +113,7 @@ pub fn Player.watch_chain(edit self) -> Text {
 pub fn Player.watch_plan(edit self) -> List<Text> {
   var screens: List<Text> = [@press("")]
   while @app.phase is :carrying_out(_) {
-    @session.advance(attempt.pause)
+    @session.advance(running_plan.pause)
     screens.push(@press(""))
   }
 

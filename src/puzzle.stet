@@ -36,9 +36,9 @@ pub fn generate(seed: u32, number: TreeNumber) -> Puzzle {
   claim result.dawn.is_nut_guarded()
   claim result.order.is_for_flock_of(result.dawn.perches.size)
 
-  // No plan wins without a trick, however long it is.
-  claim every plan: List<Action> {
-    if solver.is_winning(result.dawn, result.order, plan) { solver.has_trick(plan) }
+  // No series of actions wins without a trick, however long it is.
+  claim every actions: List<Action> {
+    if solver.is_winning(result.dawn, result.order, actions) { solver.has_trick(actions) }
   }
 
   // The ladder that she starts with foretells none of the wins that the solver can find, whichever
@@ -47,7 +47,7 @@ pub fn generate(seed: u32, number: TreeNumber) -> Puzzle {
     pairs = result.order.pairs.filter(pair => seen.has(pair))
     guess = PeckingOrder { ladder: result.dawn.birds(), pairs }
     every win in solver.wins(result.dawn, result.order) {
-      not solver.clears_the_nut(result.dawn, guess, win.actions)
+      not solver.ever_leaves_nut_unwatched(result.dawn, guess, win.actions)
     }
   }
 
@@ -67,7 +67,9 @@ fn good_solution(stage: Stage, dawn: Day, order: PeckingOrder) -> List<Action>? 
     every seen: List<(Bird, Bird)> {
       pairs = order.pairs.filter(pair => seen.has(pair))
       guess = PeckingOrder { ladder: dawn.birds(), pairs }
-      every win in solver.wins(dawn, order) { not solver.clears_the_nut(dawn, guess, win.actions) }
+      every win in solver.wins(dawn, order) {
+        not solver.ever_leaves_nut_unwatched(dawn, guess, win.actions)
+      }
     }
   }
 
@@ -78,12 +80,12 @@ fn good_solution(stage: Stage, dawn: Day, order: PeckingOrder) -> List<Action>? 
   if openings.size > max_winning_openings { return none }
 
   for guess in lazy_guesses(dawn, order) {
-    if wins.any(win => solver.clears_the_nut(dawn, guess, win.actions)) { return none }
+    if wins.any(win => solver.ever_leaves_nut_unwatched(dawn, guess, win.actions)) { return none }
   }
 
-  plan = (try wins.min_by(win => win.actions.size)).actions
-  if not solver.is_winning(dawn, learnable_order(dawn, order), plan) { return none }
-  if can_get_stranded(dawn, order) { none } else { plan }
+  shortest = (try wins.min_by(win => win.actions.size)).actions
+  if not solver.is_winning(dawn, learnable_order(dawn, order), shortest) { return none }
+  if can_get_stranded(dawn, order) { none } else { shortest }
 }
 
 // Returns the true order, less any mates that she could never catch backing each other as the flock
@@ -133,7 +135,9 @@ fn subsets(pairs: [(Bird, Bird)]) -> List<List<(Bird, Bird)>> {
   without_last + without_last.map(others => others + [last])
 }
 
-pub fn first_trick(plan: [Action]) -> Action? { plan.first_where(action => action.is_trick()) }
+pub fn first_trick(actions: [Action]) -> Action? {
+  actions.first_where(action => action.is_trick())
+}
 
 // The better perches tend to be closer to the nut, so chains tend to run through its watchers.
 fn random_tree(edit rng: Rng) -> Tree {

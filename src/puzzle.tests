@@ -96,6 +96,6 @@ test "the ladder that she starts with doesn't foretell a win once she knows just
   wins = solver.wins(made.dawn, made.order)
   for pair in made.order.pairs {
     guess = PeckingOrder { ladder: made.dawn.birds(), pairs: [pair] }
-    expect wins.count(win => solver.clears_the_nut(made.dawn, guess, win.actions)) == 0
+    expect wins.count(win => solver.ever_leaves_nut_unwatched(made.dawn, guess, win.actions)) == 0
   }
 }

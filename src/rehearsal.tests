@@ -7,7 +7,7 @@ import ./puzzle
 
 fn plain_notes() -> Notebook { Notebook.new(plain_order().ladder) }
 
-fn Rehearsal.matches(self) -> List<(Bird, Bird)> {
+fn Rehearsal.unseen_matchups(self) -> List<(Bird, Bird)> {
   @doubts.unseen.map(outcome => (outcome.challenger.bird, outcome.holder.bird))
 }
 
@@ -31,7 +31,7 @@ test "it stands before a step that can't be done, and a new step replaces the re
 test "only tricks count on results, and only real bickering shows them" {
   var today = domino_day(), notes = plain_notes()
   expect Rehearsal.new(today, notes, [:wait, :wait, :wait]).doubts.unseen.is_empty()
-  expect Rehearsal.new(today, notes, [:wait, :wait, :wait, :crowd(ada)]).matches()
+  expect Rehearsal.new(today, notes, [:wait, :wait, :wait, :crowd(ada)]).unseen_matchups()
     == [(ada, bix), (bix, cal), (cal, dot)]
 
   for _ in 0..3 { notes.record(today.play(plain_order(), :wait)) }
@@ -47,7 +47,7 @@ test "a result that two tricks count on is listed once, whichever bird starts it
   expect steps.all(step => Rehearsal.new(today, notes, [step]).doubts.unseen.size == 1)
 
   both = Rehearsal.new(today, notes, steps)
-  expect both.steps_done() == 2 and both.matches() == [(bix, ada)]
+  expect both.steps_done() == 2 and both.unseen_matchups() == [(bix, ada)]
 }
 
 // Returns the notes of someone who has the ranks right, and has seen each pair back each other up.

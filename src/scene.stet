@@ -28,9 +28,9 @@ pub data Scene {
   shows_quarrel: Bool,
 }
 
-pub fn Scene.of(today: Day, plan: Forecast? = none) -> Scene {
-  shows_quarrel = plan is none and not today.is_over()
-  Scene { day: today, perches: today.perches, you: today.you, forecast: plan, shows_quarrel }
+pub fn Scene.of(today: Day, forecast: Forecast? = none) -> Scene {
+  shows_quarrel = forecast is none and not today.is_over()
+  Scene { day: today, perches: today.perches, you: today.you, forecast, shows_quarrel }
 }
 
 pub fn Scene.draw(self, edit frame: Frame) {
@@ -46,7 +46,7 @@ pub fn Scene.draw(self, edit frame: Frame) {
   }
 
   if @scrap is some(perch) { put(edit frame, perch, 3, 2, "*", ink.gold) }
-  if @forecast is some(plan) { @draw_forecast(edit frame, plan) }
+  if @forecast is some(forecast) { @draw_forecast(edit frame, forecast) }
   if @day.is_won() { put(edit frame, @you, 0, 0, `* \ | / *`, ink.gold) }
 }
 
@@ -93,12 +93,12 @@ fn Scene.draw_bird(self, edit frame: Frame, bird: Bird) {
   }
 }
 
-fn Scene.draw_forecast(self, edit frame: Frame, plan: Forecast) {
-  for hop in plan.hops {
+fn Scene.draw_forecast(self, edit frame: Frame, forecast: Forecast) {
+  for hop in forecast.hops {
     put(edit frame, hop.to, 5, 0, "↓{flock.name(hop.bird)}", ink.plumage(hop.bird))
   }
 
-  target = match plan.trick {
+  target = match forecast.trick {
     :crowd(bird) => @day.perches[bird]
     :drop_scrap(perch) => perch
     else => return

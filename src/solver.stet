@@ -67,16 +67,16 @@ pub fn strolls(today: Day, order: PeckingOrder) -> List<Day> {
   Line { day: today }.walks(order).map(walk => walk.day)
 }
 
-pub spec fn has_trick(plan: [Action]) -> Bool {
-  any action in plan { action is :crowd(_) | :drop_scrap(_) }
+pub spec fn has_trick(actions: [Action]) -> Bool {
+  any action in actions { action is :crowd(_) | :drop_scrap(_) }
 }
 
-pub fn is_winning(dawn: Day, order: PeckingOrder, plan: [Action]) -> Bool {
-  claim if result and dawn.is_nut_guarded() { has_trick(plan) }
+pub fn is_winning(dawn: Day, order: PeckingOrder, actions: [Action]) -> Bool {
+  claim if result and dawn.is_nut_guarded() { has_trick(actions) }
 
   var today = copy dawn
-  for done, action in plan {
-    invariant if dawn.is_nut_guarded() { today.is_nut_guarded() or has_trick(plan[..done]) }
+  for done, action in actions {
+    invariant if dawn.is_nut_guarded() { today.is_nut_guarded() or has_trick(actions[..done]) }
 
     _ = today.play(order, action) catch _ { return false }
   }
@@ -84,10 +84,10 @@ pub fn is_winning(dawn: Day, order: PeckingOrder, plan: [Action]) -> Bool {
   today.is_won()
 }
 
-// At some point in the plan, nobody is left watching the nut.
-pub fn clears_the_nut(dawn: Day, order: PeckingOrder, plan: [Action]) -> Bool {
+// After one of the actions, nobody is watching the nut. She may still have no time to open it.
+pub fn ever_leaves_nut_unwatched(dawn: Day, order: PeckingOrder, actions: [Action]) -> Bool {
   var today = copy dawn
-  for action in plan {
+  for action in actions {
     _ = today.play(order, action) catch _ { return false }
     if today.watchers().is_empty() { return true }
   }

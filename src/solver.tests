@@ -19,8 +19,10 @@ test "a watched nut can't be won with no tricks" {
   expect not is_winning(dawn, plain_order(), [:wait])
 }
 
-test "a plan can clear the nut without winning it" {
+test "actions can leave the nut unwatched without winning it" {
   dawn = domino_day()
-  expect clears_the_nut(dawn, plain_order(), [:wait, :crowd(ada), :crack])
-  expect not clears_the_nut(dawn, PeckingOrder { ladder: [dot, ada, bix, cal] }, [:crowd(ada)])
+  expect ever_leaves_nut_unwatched(dawn, plain_order(), [:wait, :crowd(ada), :crack])
+  expect not ever_leaves_nut_unwatched(dawn, PeckingOrder { ladder: [dot, ada, bix, cal] }, [
+    :crowd(ada),
+  ])
 }

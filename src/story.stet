@@ -25,18 +25,20 @@ pub fn doubt_lines(doubts: Doubts) -> List<Phrase> {
   var lines = List<Phrase>()
   if not doubts.contradicted.is_empty() {
     lines.push(
-      say("You saw ", ink.bad) + matches(doubts.contradicted) + say(" go the other way.", ink.bad)
+      say("You saw ", ink.bad)
+        + list_matchups(doubts.contradicted)
+        + say(" go the other way.", ink.bad)
     )
   }
 
   if not doubts.unseen.is_empty() {
-    lines.push(say("You haven't seen ", ink.gold) + matches(doubts.unseen) + say("."))
+    lines.push(say("You haven't seen ", ink.gold) + list_matchups(doubts.unseen) + say("."))
   }
 
   lines
 }
 
-fn matches(outcomes: [Outcome]) -> Phrase {
+fn list_matchups(outcomes: [Outcome]) -> Phrase {
   ink.series(
     outcomes.map(outcome => ink.side(outcome.challenger) + say(" v ") + ink.side(outcome.holder))
   )

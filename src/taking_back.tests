@@ -119,7 +119,7 @@ test "u takes back no turn from an aim, the notebook, the rules or an empty rehe
   before = copy player.app
   expect not player.press("u").contains(taken_back)
   expect player.app.game == before.game and player.app.log == before.log
-  expect player.app.mode == if before.mode is :reading_rules { :watching } else { before.mode }
+  expect player.app.mode == if before.mode is :reading_rules { :nothing_open } else { before.mode }
 }
 
 test "she keeps her ladder, and the results and mates that she saw in the turns taken back" {

@@ -1,7 +1,6 @@
 // What the screen shows.
 import extra/term_ui as ui
 import ./app { App, Pencil }
-import ./attempt
 import ./day { Day, Tricks, turns_in_day }
 import ./forecast { Forecast }
 import ./help
@@ -13,6 +12,7 @@ import ./puzzle
 import ./rehearsal { Rehearsal }
 import ./rehearsal_view
 import ./replay
+import ./running_plan
 import ./scene { Scene }
 import ./solver
 import ./story
@@ -42,7 +42,7 @@ fn ask_for_room() {
 fn show_game(edit app: App, columns: Size) {
   ui.intercept_keys(event => keys.handle(edit app, event))
   if app.mode is :replaying(_) and ui.every("replay", replay.beat) { app.advance_replay() }
-  if app.is_between_steps() and ui.every("next step", attempt.pause) { app.take_next_step() }
+  if app.is_between_steps() and ui.every("next step", running_plan.pause) { app.take_next_step() }
 
   show_header(app, columns)
   show_body(app)
@@ -76,12 +76,12 @@ fn show_body(app: App) {
   (today, notes) = (app.shown_day(), app.game.notebook)
   match app.mode {
     :reading_rules => help.show(width: min_columns)
-    :watching if app.phase is :rehearsing => show_tree(app, Scene.of(today), () => {
+    :nothing_open if app.phase is :rehearsing => show_tree(app, Scene.of(today), () => {
       rehearsed = app.rehearsal()
       ui.styled_text(imagined_status(rehearsed, notes))
       rehearsal_view.show(rehearsed)
     })
-    :watching => show_tree(app, Scene.of(today), () => {
+    :nothing_open => show_tree(app, Scene.of(today), () => {
       if app.phase is :carrying_out(current) {
         ui.label("Carrying out your plan: step {current.steps_done} of {app.plan.size}.", ink.gold)
       } else {
@@ -91,15 +91,15 @@ fn show_body(app: App) {
       show_log(app.log)
     })
     :aiming(aim) => {
-      plan = Forecast.new(today, notes, aim.chosen())
-      show_tree(app, Scene.of(today, plan), () => {
+      forecast = Forecast.new(today, notes, aim.chosen())
+      show_tree(app, Scene.of(today, forecast), () => {
         // Each target has a name of its own, so that its forecast starts at the top.
-        ui.scroll("forecast {plan.trick}", () => show_plan(today, plan))
+        ui.scroll("forecast {forecast.trick}", () => show_forecast(today, forecast))
       })
     }
-    :replaying(chain) => show_tree(app, chain.scene(), () => {
+    :replaying(replay) => show_tree(app, replay.scene(), () => {
       ui.label("Feathers fly!", ink.gold)
-      show_log(app.log[..app.log.size - chain.events_left()])
+      show_log(app.log[..app.log.size - replay.events_left()])
     })
     :writing(pencil) => show_notebook(notes, pencil)
   }
@@ -130,27 +130,27 @@ fn show_tree(app: App, picture: Scene, below: fn()) {
   ui.column(height: :fill, padding: (1, 0), below)
 }
 
-fn show_plan(today: Day, plan: Forecast) {
+fn show_forecast(today: Day, forecast: Forecast) {
   ui.styled_text(
     say("You could ")
-      + story.action(today.tree, plan.trick)
+      + story.action(today.tree, forecast.trick)
       + say(". If your pecking order is right:")
   )
 
-  moves = plan.hops.map(hop => ink.name(hop.bird) + say("→{today.tree.comfort(hop.to)}"))
+  moves = forecast.hops.map(hop => ink.name(hop.bird) + say("→{today.tree.comfort(hop.to)}"))
   ui.styled_text(if moves.is_empty() { say("Nobody moves.") } else { ink.series(moves) + say(".") })
 
-  if plan.frees_nut {
+  if forecast.frees_nut {
     ui.text("Nobody would be left watching the nut!", ink.good)
-  } else if plan.watchers.is_empty() {
+  } else if forecast.watchers.is_empty() {
     ui.text("Nobody would be watching, but not for long enough.", ink.gold)
   } else {
     ui.styled_text(
-      say("Still watching the nut: ") + ink.series(plan.watchers.map(ink.name)) + say(".")
+      say("Still watching the nut: ") + ink.series(forecast.watchers.map(ink.name)) + say(".")
     )
   }
 
-  for line in story.doubt_lines(plan.doubts) { ui.styled_text(line) }
+  for line in story.doubt_lines(forecast.doubts) { ui.styled_text(line) }
 }
 
 fn show_log(log: [Phrase]) {

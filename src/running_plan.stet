@@ -7,11 +7,11 @@ import ./rehearsal { Rehearsal }
 pub const pause = 250ms
 
 // The rehearsal is kept, since her guess may gain a pair of mates along the way.
-pub data Attempt { rehearsed: Rehearsal, steps_done: Size = 0 }
+pub data RunningPlan { rehearsed: Rehearsal, steps_done: Size = 0 }
 
 pub type Progress = next_step(Action) | went_differently | finished
 
-pub fn Attempt.progress(self, today: Day) -> Progress {
+pub fn RunningPlan.progress(self, today: Day) -> Progress {
   // She never goes on, or finishes, with anyone out of place or preening differently.
   claim if result is not :went_differently {
     expected = @rehearsed.days[@steps_done]
