@@ -2,15 +2,13 @@
 // can't give it away.
 import ./chain { Hop }
 import ./day { Action, Day }
-import ./flock { Bird }
 import ./notebook { Doubts, Notebook }
-import ./solver
+import ./outlook { Outlook }
 
 pub data Forecast {
   trick: Action,
   hops: List<Hop>,
-  watchers: List<Bird>,  // who would still be watching the nut
-  frees_nut: Bool,       // She could then open it today, with no other trick.
+  outlook: Outlook,  // once the chain has ended
   doubts: Doubts,
 }
 
@@ -20,8 +18,7 @@ pub fn Forecast.new(today: Day, notes: Notebook, trick: Action) -> Forecast {
   Forecast {
     trick,
     hops: turn.hops(),
-    watchers: imagined.watchers(),
-    frees_nut: solver.can_dash_for_nut(imagined, notes.guess()),
+    outlook: Outlook.of(imagined, notes.guess()),
     doubts: notes.doubts(turn.squabbles().map(squabble => squabble.outcome)),
   }
 }

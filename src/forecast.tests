@@ -3,17 +3,19 @@ import ./fixtures {
 }
 import ./flock { Bird, PeckingOrder }
 import ./puzzle
+import ./solver
 
 test "a right guess foretells the chain" {
   var today = domino_day()
   expected = Forecast.new(today, Notebook.new([ada, bix, cal, dot]), :crowd(ada))
   expect expected.hops == today.play(plain_order(), :crowd(ada)).hops()
-  expect expected.watchers.is_empty() and expected.doubts.unseen.size == 3
+  expect expected.outlook is :free_in_time and expected.doubts.unseen.size == 3
 }
 
 test "a wrong guess foretells another" {
   today = domino_day()
-  expect Forecast.new(today, Notebook.new([dot, ada, bix, cal]), :crowd(ada)).watchers == [dot]
+  expect Forecast.new(today, Notebook.new([dot, ada, bix, cal]), :crowd(ada)).outlook
+    == :watched([dot])
 }
 
 test "what she has witnessed is no longer a guess" {
@@ -45,16 +47,18 @@ test "a trick frees the nut exactly if sidles, waits and cracks could then open 
   while not today.is_over() {
     for later in solver.strolls(today, secret.order) {
       for trick in later.possible_crowds() + later.possible_scraps() {
-        forecast = Forecast.new(later, notes, trick)
-        if not forecast.watchers.is_empty() {
-          expect not forecast.frees_nut
-          continue
-        }
-
+        foretold = Forecast.new(later, notes, trick).outlook
         var imagined = copy later
         _ = imagined.play(notes.guess(), trick)
-        expect forecast.frees_nut == could_open_nut(imagined, notes.guess())
-        if forecast.frees_nut { freed += 1 } else { too_brief += 1 }
+        if not imagined.watchers().is_empty() {
+          expect foretold == :watched(imagined.watchers())
+        } else if could_open_nut(imagined, notes.guess()) {
+          expect foretold is :free_in_time
+          freed += 1
+        } else {
+          expect foretold is :free_too_briefly
+          too_brief += 1
+        }
       }
     }
 

@@ -81,7 +81,7 @@ test "a blank notebook's forecast doesn't pick out the winning trick by luck" {
     var today = copy made.dawn
     for action in win.actions {
       if action.is_trick() {
-        expect not Forecast.new(today, Notebook.new(today.birds()), action).watchers.is_empty()
+        expect Forecast.new(today, Notebook.new(today.birds()), action).outlook is :watched(_)
       }
 
       _ = today.play(made.order, action)

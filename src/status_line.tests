@@ -1,6 +1,6 @@
 // When the status line urges her on to the nut, by the keys and the screens.
 import random
-import ./fixtures { ada, could_open_nut }
+import ./fixtures { ada, could_open_nut, domino_day, plain_order }
 import ./players { Player }
 import ./puzzle
 
@@ -28,6 +28,12 @@ test "she isn't sent to the twig if dusk would fall first" {
   player.type_action(:crowd(ada))
   screen = player.press("")
   expect screen.contains(" 3 turns to dusk") and screen.contains("{too_late} No tricks left.")
+}
+
+test "when it's too late for the nut, a trick that she still has isn't called spent" {
+  var today = domino_day()
+  for action in [day.Action.crowd(ada), :wait, :wait] { _ = today.play(plain_order(), action) }
+  expect ink.plain(for_day(today, Notebook.new(today.birds()))) == too_late
 }
 
 // She plays a solution's tricks, at dawn or near dusk. Then she dawdles, really or in a rehearsal.

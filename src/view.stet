@@ -1,21 +1,20 @@
 // What the screen shows.
 import extra/term_ui as ui
 import ./app { App, Pencil }
-import ./day { Day, Tricks, turns_in_day }
+import ./day { turns_in_day }
 import ./forecast { Forecast }
+import ./forecast_view
 import ./help
 import ./ink { Phrase, say }
 import ./keys
 import ./notebook { Notebook }
 import ./notebook_view
 import ./puzzle
-import ./rehearsal { Rehearsal }
 import ./rehearsal_view
 import ./replay
 import ./running_plan
 import ./scene { Scene }
-import ./solver
-import ./story
+import ./status_line
 
 const min_columns = 80
 const min_rows = 24
@@ -78,24 +77,21 @@ fn show_body(app: App) {
     :reading_rules => help.show(width: min_columns)
     :nothing_open if app.phase is :rehearsing => show_tree(app, Scene.of(today), () => {
       rehearsed = app.rehearsal()
-      ui.styled_text(imagined_status(rehearsed, notes))
+      ui.styled_text(status_line.for_rehearsal(rehearsed, notes))
       rehearsal_view.show(rehearsed)
     })
     :nothing_open => show_tree(app, Scene.of(today), () => {
       if app.phase is :carrying_out(current) {
         ui.label("Carrying out your plan: step {current.steps_done} of {app.plan.size}.", ink.gold)
       } else {
-        ui.styled_text(status(today, notes))
+        ui.styled_text(status_line.for_day(today, notes))
       }
 
       show_log(app.log)
     })
     :aiming(aim) => {
       forecast = Forecast.new(today, notes, aim.chosen())
-      show_tree(app, Scene.of(today, forecast), () => {
-        // Each target has a name of its own, so that its forecast starts at the top.
-        ui.scroll("forecast {forecast.trick}", () => show_forecast(today, forecast))
-      })
+      show_tree(app, Scene.of(today, forecast), () => forecast_view.show(today.tree, forecast))
     }
     :replaying(replay) => show_tree(app, replay.scene(), () => {
       ui.label("Feathers fly!", ink.gold)
@@ -130,69 +126,8 @@ fn show_tree(app: App, picture: Scene, below: fn()) {
   ui.column(height: :fill, padding: (1, 0), below)
 }
 
-fn show_forecast(today: Day, forecast: Forecast) {
-  ui.styled_text(
-    say("You could ")
-      + story.action(today.tree, forecast.trick)
-      + say(". If your pecking order is right:")
-  )
-
-  moves = forecast.hops.map(hop => ink.name(hop.bird) + say("→{today.tree.comfort(hop.to)}"))
-  ui.styled_text(if moves.is_empty() { say("Nobody moves.") } else { ink.series(moves) + say(".") })
-
-  if forecast.frees_nut {
-    ui.text("Nobody would be left watching the nut!", ink.good)
-  } else if forecast.watchers.is_empty() {
-    ui.text("Nobody would be watching, but not for long enough.", ink.gold)
-  } else {
-    ui.styled_text(
-      say("Still watching the nut: ") + ink.series(forecast.watchers.map(ink.name)) + say(".")
-    )
-  }
-
-  for line in story.doubt_lines(forecast.doubts) { ui.styled_text(line) }
-}
-
 fn show_log(log: [Phrase]) {
   ui.scroll_list("log", log.size, follows_end: true, index => ui.styled_text(log[index]))
-}
-
-fn status(today: Day, notes: Notebook) -> Phrase {
-  if today.is_won() {
-    return say("The best nut is yours, and you didn't win a single argument!", ink.gold)
-  }
-
-  if today.is_over() {
-    return say("Dusk. You go hungry, but your notes will hold tomorrow.", ink.bad)
-  }
-
-  if solver.can_dash_for_nut(today, notes.guess()) {
-    advice = if today.you == today.tree.twig { "Press e to crack it!" } else { "Get to the twig!" }
-    return say("Nobody is watching the nut. {advice}", ink.good)
-  }
-
-  watchers = today.watchers()
-  line = if watchers.is_empty() {
-    say("Nobody is watching, but not for long enough.", ink.gold)
-  } else {
-    say("Watching the nut: ", ink.strong) + ink.series(watchers.map(ink.name)) + say(".")
-  }
-
-  if today.tricks == Tricks {} { line + say(" No tricks left.", ink.bad) } else { line }
-}
-
-fn imagined_status(rehearsed: Rehearsal, notes: Notebook) -> Phrase {
-  imagined = rehearsed.day()
-  if imagined.is_won() {
-    turns = rehearsed.steps_done().with_noun("turn", "turns")
-    return say("The nut would be yours in {turns}.", ink.good)
-  }
-
-  if imagined.is_over() {
-    say("Dusk would fall, and you'd go hungry.", ink.bad)
-  } else {
-    status(imagined, notes)
-  }
 }
 
 fn show_footer(app: App, columns: Size) {

@@ -1,4 +1,3 @@
-import ./fixtures { ada, domino_day, plain_order }
 import ./players { Player }
 
 test "the first screen shows the tree, the watchers and the keys" {
@@ -19,11 +18,4 @@ test "a refusal is explained until the next key" {
   var player = Player.new()
   expect player.press("e").contains("You have to be on the twig")
   expect not player.press(" ").contains("You have to be on the twig")
-}
-
-test "when it's too late for the nut, a trick that she still has isn't called spent" {
-  var today = domino_day()
-  for action in [day.Action.crowd(ada), :wait, :wait] { _ = today.play(plain_order(), action) }
-  expect ink.plain(status(today, Notebook.new(today.birds())))
-    == "Nobody is watching, but not for long enough."
 }
