@@ -40,5 +40,17 @@ pub fn series(items: [Phrase]) -> Phrase {
 
 pub fn plain(phrase: Phrase) -> Text { phrase.map(run => run.text).join("") }
 
+// Returns how many spaces go between the items of a line that has a margin of one at each end. They
+// close up to a single space if there's no room for the preferred gap.
+pub fn gap_between(items: [Text], columns: Size, preferred: Size) -> Size {
+  width = 2 + items.sum(item => item.char_count()) + preferred * (items.size - 1)
+  if width <= columns { preferred } else { 1 }
+}
+
+test gap_between {
+  ["←→", "go", "on"], 14, 3 => 3
+  ["←→", "go", "on"], 13, 3 => 1
+}
+
 expect plain(series([name(0)])) == "Ada"
 expect plain(series([name(0), name(1), side(Side { bird: 2, ally: 3 })])) == "Ada, Bix and Cal+Dot"

@@ -24,6 +24,8 @@ pub fn show(rehearsed: Rehearsal) {
   })
 
   // The marked step, or else the last, comes into view as the list opens and whenever it changes.
+  // A timer fires once for each new name, so one of 0 ms marks just those moments. Scrolling on
+  // every frame would undo her PgUp and PgDn.
   current = min(rehearsed.steps_done(), rehearsed.steps.size - 1)
   if ui.after("step {current} of {rehearsed.steps.size}", 0ms) {
     ui.scroll_to("steps", current / steps_per_row)

@@ -1,7 +1,6 @@
 // What the screen shows.
 import extra/term_ui as ui
 import ./app { App, Pencil }
-import ./day { turns_in_day }
 import ./forecast { Forecast }
 import ./forecast_view
 import ./help
@@ -9,16 +8,15 @@ import ./ink { Phrase, say }
 import ./keys
 import ./notebook { Notebook }
 import ./notebook_view
-import ./puzzle
 import ./rehearsal_view
 import ./replay
 import ./running_plan
 import ./scene { Scene }
 import ./status_line
+import ./top_line
 
 const min_columns = 80
 const min_rows = 24
-const header_gap = 3
 
 pub fn show(edit app: App) {
   ui.with_size((columns, rows) => {
@@ -43,32 +41,9 @@ fn show_game(edit app: App, columns: Size) {
   if app.mode is :replaying(_) and ui.every("replay", replay.beat) { app.advance_replay() }
   if app.is_between_steps() and ui.every("next step", running_plan.pause) { app.take_next_step() }
 
-  show_header(app, columns)
+  top_line.show(app, columns)
   show_body(app)
   show_footer(app, columns)
-}
-
-fn show_header(app: App, columns: Size) {
-  (game, today) = (app.game, app.shown_day())
-  place = if app.phase is :rehearsing {
-    say("Rehearsal", ink.banner) + say(" in tree {game.tree_number}")
-  } else {
-    say("Tree {game.tree_number}: {puzzle.stage_of(game.tree_number).title}", ink.gold)
-  }
-
-  title = place + say(", day {game.day_number}")
-  counts: List<Text> = [
-    "Crowds {today.tricks.crowds}",
-    "Scraps {today.tricks.scraps}",
-    "{(turns_in_day - today.turn).with_noun("turn", "turns")} to dusk",
-  ]
-
-  // The gaps close up if there's no room for wide ones.
-  width = " {ink.plain(title)} ".char_count() + counts.sum(count => header_gap + count.char_count())
-  ui.row(gap: if width <= columns { header_gap } else { 1 }, padding: (1, 0), () => {
-    ui.styled_text(title, wraps: false, width: :fill)
-    for count in counts { ui.label(count) }
-  })
 }
 
 fn show_body(app: App) {
@@ -141,9 +116,10 @@ fn show_footer(app: App, columns: Size) {
   )
 }
 
-// The hints close up if there's no room for a wider gap between them.
 fn hint_line(hints: [(Text, Text)], columns: Size) -> Phrase {
-  width = hints.sum(((key, effect)) => " {key} {effect} ".char_count())
-  gap = if width <= columns { " " } else { "" }
-  hints.flat_map(((key, effect)) => say(" {key}", ink.strong) + say(" {effect}{gap}", ink.faint))
+  gap = ink.gap_between(hints.map(((key, effect)) => "{key} {effect}"), columns, preferred: 2)
+  padding = " ".repeat(gap - 1)  // The next hint starts with a space of its own.
+  hints.flat_map(
+    ((key, effect)) => say(" {key}", ink.strong) + say(" {effect}{padding}", ink.faint)
+  )
 }
