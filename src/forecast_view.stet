@@ -12,7 +12,7 @@ pub fn show(home: Tree, forecast: Forecast) {
     trick = story.action(home, forecast.trick)
     ui.styled_text(say("You could ") + trick + say(". If your pecking order is right:"))
     ui.styled_text(moves_line(home, forecast))
-    ui.styled_text(outlook_line(forecast.outlook))
+    show_outlook(forecast.outlook)
     for line in story.doubt_lines(forecast.doubts) { ui.styled_text(line) }
   })
 }
@@ -22,10 +22,11 @@ fn moves_line(home: Tree, forecast: Forecast) -> Phrase {
   if moves.is_empty() { say("Nobody moves.") } else { ink.series(moves) + say(".") }
 }
 
-fn outlook_line(outlook: Outlook) -> Phrase {
+fn show_outlook(outlook: Outlook) {
   match outlook {
-    :free_in_time => say("Nobody would be left watching the nut!", ink.good)
-    :free_too_briefly => say("Nobody would be watching, but not for long enough.", ink.gold)
-    :watched(birds) => say("Still watching the nut: ") + ink.series(birds.map(ink.name)) + say(".")
+    :free_in_time => ui.text("Nobody would be left watching the nut!", ink.good)
+    :free_too_briefly => ui.text("Nobody would be watching, but not for long enough.", ink.gold)
+    :watched(birds) =>
+      ui.styled_text(say("Still watching the nut: ") + ink.series(birds.map(ink.name)) + say("."))
   }
 }
