@@ -1,12 +1,11 @@
 // The state of the interface, and what the player can do to it.
 import ./day { Action, Day, Refusal }
+import ./event_log { EventLog }
 import ./game { Game }
-import ./ink { Phrase, say }
 import ./puzzle
 import ./rehearsal { Rehearsal }
 import ./replay { Replay }
 import ./running_plan { RunningPlan }
-import ./story
 
 const no_steps = "Your plan has no steps."
 
@@ -33,10 +32,11 @@ pub type App {
   pub mode: Mode = :reading_rules,
   pub readonly phase: Phase = :playing,
   pub readonly plan: List<Action> = [],
-  pub readonly log: List<Phrase> = [],  // what has happened today
-  turn_starts: List<Size> = [],         // where each of today's turns begins in the log
-  pub notice: Text = "",                // what came of the last key, or why her plan stopped
+  pub readonly log: EventLog,
+  pub notice: Text = "",  // what came of the last key, or why her plan stopped
 }
+  // The log never runs ahead of the real day.
+  claim @log.ends_by(@game.day.turn)
   // Until she wins, she stays in her tree and keeps her notes.
   claim every method {
     if not (old @game).day.is_won() {
@@ -49,26 +49,11 @@ pub type App {
     if old @phase is :rehearsing {
       @game.differs_only_in_ladder(old @game)
         and @log == old @log
-        and @turn_starts == old @turn_starts
         and @phase is not :carrying_out(_)
     }
   }
 
-pub fn App.new(take game: Game) -> App {
-  var app = App { game }
-  app.greet_dawn()
-  app
-}
-
-fn App.greet_dawn(edit self) {
-  @turn_starts = []
-  @log = [say("Dawn. The best nut in the tree hangs from a twig that only you can land on.")]
-  @log.push(say(story.advice(puzzle.stage_of(@game.tree_number))))
-  if @game.hint() is some(trick) {
-    advice = story.action(@game.day.tree, trick)
-    @log.push(say("An old toucan mutters that he would ") + advice + say(" first."))
-  }
-}
+pub fn App.new(take game: Game) -> App { App { log: EventLog.at_dawn(game), game } }
 
 // This is played afresh at each call, so it always follows the day and her ladder.
 pub fn App.rehearsal(self) -> Rehearsal { Rehearsal.new(@game.day, @game.notebook, @plan) }
@@ -107,10 +92,9 @@ fn game_after(take game: Game, action: Action) -> Game {
 pub fn App.play(edit self, action: Action) {
   claim if old @phase is :playing { identical(@game, game_after(old @game, action)) }
 
-  // A real turn only adds to the log, and marks where it began.
+  // A real turn only adds to the log, and marks the new entries as its own.
   claim if old @phase is :playing and (old @game.day).refusal(action) is none {
-    @log.first_items(old @log.size) == old @log
-      and @turn_starts == old @turn_starts + [old @log.size]
+    @log.follows_on_from(old @log, old @game.day.turn + 1)
       and @game.kept == old @game.kept + [game.KeptTurn { before: old @game.day, action }]
       and @phase is :playing
       and @plan == old @plan
@@ -129,12 +113,13 @@ fn App.take_turn(edit self, action: Action) {
     return
   }
 
-  @turn_starts.push(@log.size)
-  for event in turn.events { @log.push(story.tell(@game.day.tree, turn.seen_from, event)) }
+  @log.record(@game.day, turn)
   if action.is_trick() { @mode = :replaying(Replay.new(before, turn)) }
 }
 
 pub fn App.undo(edit self) {
+  claim @log.is_rewound_from(old @log, @game.day.turn)
+
   if @phase is :rehearsing { @remove_last_step() } else { @take_back_turn() }
 }
 
@@ -144,7 +129,7 @@ fn App.take_back_turn(edit self) {
     return
   }
 
-  @log.truncate(@turn_starts.pop() else panic("each turn has its start in the log"))
+  @log.rewind_to(@game.day)
   @notice = "You take back a turn."
 }
 
@@ -158,10 +143,13 @@ pub fn undo_reverses_a_turn(before: App, action: Action) -> Bool {
   app.play(action)
   played = copy app
   app.undo()
+  prove if not played.game.day.is_won() { app.log == before.log } by {
+    event_log.rewinding_undoes_a_turn(before.log, played.log, app.log, before.game.day.turn)
+  }
 
   expected = if played.game.day.is_won() { played } else { before }
   (app.game.day, app.game.kept) == (expected.game.day, expected.game.kept)
-    and (app.log, app.turn_starts) == (expected.log, expected.turn_starts)
+    and app.log == expected.log
     and app.game.notebook == played.game.notebook
     and app.plan == before.plan
 }
@@ -295,5 +283,5 @@ pub fn App.move_on(edit self) {
     @game.start_next_day()
   }
 
-  @greet_dawn()
+  @log = EventLog.at_dawn(@game)
 }

@@ -100,7 +100,7 @@ pub fn Player.perches_of(self, names: Str) -> List<Int> {
 }
 
 pub fn Player.last_events(self, count: Size) -> List<Text> {
-  @app.log.last_items(count).map(ink.plain)
+  @app.log.entries.last_items(count).map(entry => ink.plain(entry.words))
 }
 
 // Lets time pass until a chain has been shown, and returns the screen after it.

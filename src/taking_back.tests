@@ -41,7 +41,7 @@ test "u takes back a turn and its events, and says so until the next key" {
   screen = player.press("u")
   expect screen.contains(taken_back) and screen.contains("60 turns to dusk")
   expect player.perches_of("you") == [18] and marks_on(screen, "Ada Dot") == ["!", "!!"]
-  expect player.app.log.size == 2
+  expect player.app.log.entries.size == 2
 
   player.session.advance(1m)
   expect player.press("") == screen

@@ -1,6 +1,7 @@
 // What the screen shows.
 import extra/term_ui as ui
 import ./app { App, Pencil }
+import ./event_log
 import ./forecast { Forecast }
 import ./forecast_view
 import ./help
@@ -62,7 +63,7 @@ fn show_body(app: App) {
         ui.styled_text(status_line.for_day(today, notes))
       }
 
-      show_log(app.log)
+      show_log(app.log.entries)
     })
     :aiming(aim) => {
       forecast = Forecast.new(today, notes, aim.chosen())
@@ -70,7 +71,7 @@ fn show_body(app: App) {
     }
     :replaying(replay) => show_tree(app, replay.scene(), () => {
       ui.label("Feathers fly!", ink.gold)
-      show_log(app.log[..app.log.size - replay.events_left()])
+      show_log(app.log.entries[..app.log.entries.size - replay.events_left()])
     })
     :writing(pencil) => show_notebook(notes, pencil)
   }
@@ -101,8 +102,8 @@ fn show_tree(app: App, picture: Scene, below: fn()) {
   ui.column(height: :fill, padding: (1, 0), below)
 }
 
-fn show_log(log: [Phrase]) {
-  ui.scroll_list("log", log.size, follows_end: true, index => ui.styled_text(log[index]))
+fn show_log(entries: [event_log.Entry]) {
+  ui.scroll_list("log", entries.size, follows_end: true, row => ui.styled_text(entries[row].words))
 }
 
 fn show_footer(app: App, columns: Size) {
