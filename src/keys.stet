@@ -1,7 +1,8 @@
 // What each key does.
 import extra/term_ui as ui
 import extra/tui { Key }
-import ./app { Aim, App, Pencil }
+import ./app { Aim, App, Mode, Pencil }
+import ./day { Day }
 import ./tree { Direction }
 
 table direction_of(key: Key) -> Direction? {
@@ -25,19 +26,39 @@ pub fn handle(edit app: App, event: tui.Event) -> Bool {
   if key is :page_up | :page_down and app.phase is not :carrying_out(_) { return false }
 
   app.notice = ""
+  if key is :char('q') {
+    ui.quit()
+    return true
+  }
+
+  match app.phase {
+    :playing => handle_in_mode(edit app, key)
+    :rehearsing => handle_rehearsing(edit app, key)
+    :carrying_out(_) => app.hurry()
+  }
+
+  true
+}
+
+// A rehearsal adds these keys to the usual ones. None works on the page of rules, which any key
+// only closes.
+fn handle_rehearsing(edit app: App, key: Key) {
+  match (key, app.mode) {
+    (:char('p'), :nothing_open | :aiming(_) | :writing(_)) => app.end_rehearsal()
+    (:escape, :nothing_open) => app.end_rehearsal()
+    (:char('x'), :nothing_open) => app.clear_plan()
+    (:char('g'), :nothing_open) => app.carry_out()
+    else => handle_in_mode(edit app, key)
+  }
+}
+
+fn handle_in_mode(edit app: App, key: Key) {
   match copy app.mode {
-    _ if key is :char('q') => ui.quit()
-    _ if app.phase is :carrying_out(_) => app.hurry()
-    :aiming(_) | :writing(_) if app.phase is :rehearsing and key is :char('p') =>
-      app.end_rehearsal()
-    :nothing_open if app.phase is :rehearsing => handle_rehearsing(edit app, key)
     :nothing_open => handle_in_tree(edit app, key)
     :aiming(aim) => handle_aiming(edit app, aim, key)
     :writing(pencil) => handle_writing(edit app, pencil, key)
     :reading_rules | :replaying(_) => app.mode = :nothing_open
   }
-
-  true
 }
 
 fn handle_in_tree(edit app: App, key: Key) {
@@ -52,15 +73,6 @@ fn handle_in_tree(edit app: App, key: Key) {
     :char('d') => app.aim_scrap()
     :char('e') => app.play(:crack)
     else => if direction_of(key) is some(direction) { app.play(:sidle(direction)) }
-  }
-}
-
-fn handle_rehearsing(edit app: App, key: Key) {
-  match key {
-    :char('p') | :escape => app.end_rehearsal()
-    :char('x') => app.clear_plan()
-    :char('g') => app.carry_out()
-    else => handle_in_tree(edit app, key)
   }
 }
 
@@ -84,39 +96,21 @@ fn handle_writing(edit app: App, pencil: Pencil, key: Key) {
   }
 }
 
-// Returns the keys that are worth showing, each with what it does.
-pub fn hints(app: App) -> List<(Text, Text)> {
-  match app.mode {
-    _ if app.phase is :carrying_out(_) => [("space", "hurry"), ("q", "quit")]
-    :nothing_open if app.phase is :rehearsing => [
-      ("←↑↓→ . c d e", "act"),
-      ("u", "undo"),
-      ("x", "clear"),
-      ("g", "carry out"),
-      ("n", "notes"),
-      ("p", "leave"),
-      ("PgUp PgDn", "scroll"),
-    ]
-    :nothing_open if app.game.day.is_won() => [("r", "fly to the next tree"), ("q", "quit")]
-    :nothing_open if app.game.day.is_over() => [
-      ("r", "roost until tomorrow"),
-      ("u", "undo"),
-      ("n", "notes"),
-      ("q", "quit"),
-    ]
-    :nothing_open => [
-      ("←↑↓→", "go"),
-      (".", "wait"),
-      ("c", "crowd"),
-      ("d", "drop"),
-      ("e", "eat"),
-      ("u", "undo"),
-      ("n", "notes"),
-      ("p", "plan"),
-      ("r", "roost"),
-      ("?", "help"),
-      ("q", "quit"),
-    ]
+// A key, and what it does.
+pub type Hint = (Text, Text)
+
+// Returns the keys that are worth showing.
+pub fn hints(app: App) -> List<Hint> {
+  match app.phase {
+    :playing => mode_hints(app.mode) else day_hints(app.game.day)
+    :rehearsing => mode_hints(app.mode) else rehearsal_hints
+    :carrying_out(_) => [("space", "hurry"), ("q", "quit")]
+  }
+}
+
+fn mode_hints(mode: Mode) -> List<Hint>? {
+  match mode {
+    :nothing_open => none
     :reading_rules => [("space", "play"), ("q", "quit")]
     :replaying(_) => [("space", "skip")]
     :aiming(_) => [
@@ -125,12 +119,12 @@ pub fn hints(app: App) -> List<(Text, Text)> {
       ("esc", "think again"),
       ("PgUp PgDn", "scroll"),
     ]
-    :writing(pencil) if pencil.is_carrying => [
+    :writing(Pencil { is_carrying: true, .. }) => [
       ("↑↓", "move it"),
       ("space", "put it down"),
       ("n", "close"),
     ]
-    :writing(_) => [
+    :writing(Pencil { is_carrying: false, .. }) => [
       ("↑↓", "choose a bird"),
       ("space", "pick it up"),
       ("PgUp PgDn", "scroll"),
@@ -138,3 +132,34 @@ pub fn hints(app: App) -> List<(Text, Text)> {
     ]
   }
 }
+
+fn day_hints(today: Day) -> List<Hint> {
+  if today.is_won() { return [("r", "fly to the next tree"), ("q", "quit")] }
+  if today.is_over() {
+    return [("r", "roost until tomorrow"), ("u", "undo"), ("n", "notes"), ("q", "quit")]
+  }
+
+  [
+    ("←↑↓→", "go"),
+    (".", "wait"),
+    ("c", "crowd"),
+    ("d", "drop"),
+    ("e", "eat"),
+    ("u", "undo"),
+    ("n", "notes"),
+    ("p", "plan"),
+    ("r", "roost"),
+    ("?", "help"),
+    ("q", "quit"),
+  ]
+}
+
+const rehearsal_hints: List<Hint> = [
+  ("←↑↓→ . c d e", "act"),
+  ("u", "undo"),
+  ("x", "clear"),
+  ("g", "carry out"),
+  ("n", "notes"),
+  ("p", "leave"),
+  ("PgUp PgDn", "scroll"),
+]

@@ -117,7 +117,7 @@ fn show_footer(app: App, columns: Size) {
   )
 }
 
-fn hint_line(hints: [(Text, Text)], columns: Size) -> Phrase {
+fn hint_line(hints: [keys.Hint], columns: Size) -> Phrase {
   gap = ink.gap_between(hints.map(((key, effect)) => "{key} {effect}"), columns, preferred: 2)
   padding = " ".repeat(gap - 1)  // The next hint starts with a space of its own.
   hints.flat_map(
