@@ -1,4 +1,4 @@
-// What the screen shows.
+// Lays out the screen, and passes keys and the beats of its timers on to the app.
 import extra/term_ui as ui
 import ./app { App, Pencil }
 import ./event_log
@@ -51,20 +51,7 @@ fn show_body(app: App) {
   (today, notes) = (app.shown_day(), app.game.notebook)
   match app.mode {
     :reading_rules => help.show(width: min_columns)
-    :nothing_open if app.phase is :rehearsing => show_tree(app, Scene.of(today), () => {
-      rehearsed = app.rehearsal()
-      ui.styled_text(status_line.for_rehearsal(rehearsed, notes))
-      rehearsal_view.show(rehearsed)
-    })
-    :nothing_open => show_tree(app, Scene.of(today), () => {
-      if app.phase is :carrying_out(current) {
-        ui.label("Carrying out your plan: step {current.steps_done} of {app.plan.size}.", ink.gold)
-      } else {
-        ui.styled_text(status_line.for_day(today, notes))
-      }
-
-      show_log(app.log.entries)
-    })
+    :nothing_open => show_tree(app, Scene.of(today), () => show_progress(app))
     :aiming(aim) => {
       forecast = Forecast.new(today, notes, aim.chosen())
       show_tree(app, Scene.of(today, forecast), () => forecast_view.show(today.tree, forecast))
@@ -74,6 +61,25 @@ fn show_body(app: App) {
       show_log(app.log.entries[..app.log.entries.size - replay.events_left()])
     })
     :writing(pencil) => show_notebook(notes, pencil)
+  }
+}
+
+// Says how the real or the imagined day stands, and what led to that.
+fn show_progress(app: App) {
+  match app.phase {
+    :playing => {
+      ui.styled_text(status_line.for_day(app.game.day, app.game.notebook))
+      show_log(app.log.entries)
+    }
+    :rehearsing => {
+      rehearsed = app.rehearsal()
+      ui.styled_text(status_line.for_rehearsal(rehearsed, app.game.notebook))
+      rehearsal_view.show(rehearsed)
+    }
+    :carrying_out(current) => {
+      ui.label("Carrying out your plan: step {current.steps_done} of {app.plan.size}.", ink.gold)
+      show_log(app.log.entries)
+    }
   }
 }
 
