@@ -31,6 +31,17 @@ const max_winning_openings = 2
 
 pub data Puzzle { dawn: Day, order: PeckingOrder, solution: List<Action> }
 
+// The ladder that she starts with foretells none of these wins, whichever of the true pairs she has
+// seen.
+spec fn all_need_sorting(dawn: Day, truth: PeckingOrder, wins: [solver.Line]) -> Bool {
+  every seen: List<(Bird, Bird)> {
+    guess = PeckingOrder { ladder: dawn.birds(), pairs: truth.pairs.filter(pair => seen.has(pair)) }
+    every win in wins {
+      not solver.ever_leaves_nut_unwatched(dawn, guess, win.actions)
+    }
+  }
+}
+
 pub fn generate(seed: u32, number: TreeNumber) -> Puzzle {
   claim solver.is_winning(result.dawn, result.order, result.solution)
   claim result.dawn.is_nut_guarded()
@@ -41,15 +52,7 @@ pub fn generate(seed: u32, number: TreeNumber) -> Puzzle {
     if solver.is_winning(result.dawn, result.order, actions) { solver.has_trick(actions) }
   }
 
-  // The ladder that she starts with foretells none of the wins that the solver can find, whichever
-  // of the true pairs she has seen.
-  claim every seen: List<(Bird, Bird)> {
-    pairs = result.order.pairs.filter(pair => seen.has(pair))
-    guess = PeckingOrder { ladder: result.dawn.birds(), pairs }
-    every win in solver.wins(result.dawn, result.order) {
-      not solver.ever_leaves_nut_unwatched(result.dawn, guess, win.actions)
-    }
-  }
+  claim all_need_sorting(result.dawn, result.order, solver.wins(result.dawn, result.order))
 
   stage = stage_of(number)
   var rng = random.stream(seed, number)
@@ -61,31 +64,41 @@ pub fn generate(seed: u32, number: TreeNumber) -> Puzzle {
   }
 }
 
-// Returns none if the day is too hard, too easy, or can be planned without watching the flock.
+// Returns the shortest win, or none if there's no win or the tree is a poor puzzle.
 fn good_solution(stage: Stage, dawn: Day, order: PeckingOrder) -> List<Action>? {
-  claim if result is not none {
-    every seen: List<(Bird, Bird)> {
-      pairs = order.pairs.filter(pair => seen.has(pair))
-      guess = PeckingOrder { ladder: dawn.birds(), pairs }
-      every win in solver.wins(dawn, order) {
-        not solver.ever_leaves_nut_unwatched(dawn, guess, win.actions)
-      }
-    }
-  }
+  claim if result is not none { all_need_sorting(dawn, order, solver.wins(dawn, order)) }
 
   wins = solver.wins(dawn, order)
-  if wins.any(win => win.longest_chain < stage.chain or win.day.tricks != Tricks {}) { return none }
+  shortest = (try wins.min_by(win => win.actions.size)).actions
+  is_poor = has_a_shortcut(stage, wins)
+    or has_too_many_openings(wins)
+    or is_foretold_by_a_lazy_guess(dawn, order, wins)
+    or hangs_on_hidden_mates(dawn, order, shortest)
+    or can_get_stranded(dawn, order)
+  if is_poor { none } else { shortest }
+}
 
-  openings = Set.of(wins.filter_map(win => first_trick(win.actions)))
-  if openings.size > max_winning_openings { return none }
+// Some win has shorter chains than the stage calls for, or a trick to spare.
+fn has_a_shortcut(stage: Stage, wins: [solver.Line]) -> Bool {
+  wins.any(win => win.longest_chain < stage.chain or win.day.tricks != Tricks {})
+}
 
-  for guess in lazy_guesses(dawn, order) {
-    if wins.any(win => solver.ever_leaves_nut_unwatched(dawn, guess, win.actions)) { return none }
+fn has_too_many_openings(wins: [solver.Line]) -> Bool {
+  Set.of(wins.filter_map(win => first_trick(win.actions))).size > max_winning_openings
+}
+
+fn is_foretold_by_a_lazy_guess(dawn: Day, truth: PeckingOrder, wins: [solver.Line]) -> Bool {
+  claim result or all_need_sorting(dawn, truth, wins)
+
+  for guess in lazy_guesses(dawn, truth) {
+    if wins.any(win => solver.ever_leaves_nut_unwatched(dawn, guess, win.actions)) { return true }
   }
 
-  shortest = (try wins.min_by(win => win.actions.size)).actions
-  if not solver.is_winning(dawn, learnable_order(dawn, order), shortest) { return none }
-  if can_get_stranded(dawn, order) { none } else { shortest }
+  false
+}
+
+fn hangs_on_hidden_mates(dawn: Day, truth: PeckingOrder, solution: [Action]) -> Bool {
+  not solver.is_winning(dawn, learnable_order(dawn, truth), solution)
 }
 
 // Returns the true order, less any mates that she could never catch backing each other as the flock
