@@ -62,40 +62,47 @@ test "there's always a perch for every bird" {
   for _ in 0..2000 { expect random_dawn(:cashew, edit rng).perches.size == 6 }
 }
 
-test "the ladder that she starts with doesn't foretell the win, even once she knows the mates" {
-  made = generate(1, 3)
-  guess = PeckingOrder { ..made.order, ladder: made.dawn.birds() }
-  expect not solver.is_winning(made.dawn, guess, made.solution)
-}
-
-test "a blank notebook doesn't foretell a longer way to win either" {
-  (seed, number) = each((113, 1), (50, 2), (268, 3))
-  made = generate(u32(seed), number)
-  foretold = solver.wins(made.dawn, Notebook.new(made.dawn.birds()).guess())
-  expect not foretold.any(win => solver.is_winning(made.dawn, made.order, win.actions))
-}
-
-test "a blank notebook's forecast doesn't pick out the winning trick by luck" {
-  made = generate(175, 2)
-  for win in solver.wins(made.dawn, made.order) {
-    var today = copy made.dawn
-    for action in win.actions {
-      if action.is_trick() {
-        expect Forecast.new(today, Notebook.new(today.birds()), action).outlook is :watched(_)
-      }
-
-      _ = today.play(made.order, action)
-    }
-  }
-}
-
-test "the ladder that she starts with doesn't foretell a win once she knows just one pair" {
-  set_time_limit(120s)
-  (seed, number) = each((381, 3), (23, 4), (27, 5))
-  made = generate(u32(seed), number)
-  wins = solver.wins(made.dawn, made.order)
+// Returns the unsorted ladder with each set of the true pairs. It doesn't use `subsets`, since
+// that's part of what it checks.
+fn unsorted_guesses(made: Puzzle) -> List<PeckingOrder> {
+  var guesses: List<PeckingOrder> = [PeckingOrder { ladder: made.dawn.birds() }]
   for pair in made.order.pairs {
-    guess = PeckingOrder { ladder: made.dawn.birds(), pairs: [pair] }
-    expect wins.count(win => solver.ever_leaves_nut_unwatched(made.dawn, guess, win.actions)) == 0
+    guesses += guesses.map(guess => PeckingOrder { ..guess, pairs: guess.pairs + [pair] })
+  }
+
+  guesses
+}
+
+// Each of these seeds once gave a tree that the unsorted ladder solved, in the way that's noted.
+test "the ladder that she starts with foretells no win, whichever mates she knows" {
+  set_time_limit(120s)
+  (seed, number) = each(
+    (1, 3),  // once she knew all the pairs
+    // once she knew just one pair
+    (381, 3),
+    (23, 4),
+    (27, 5),
+    // by a win that wasn't the shortest
+    (113, 1),
+    (50, 2),
+    (268, 3),
+    (175, 2),  // by luck, with a forecast that had the chain wrong
+  )
+  made = generate(u32(seed), number)
+  (dawn, truth) = (made.dawn, made.order)
+  wins = solver.wins(dawn, truth)
+  for guess in unsorted_guesses(made) {
+    expect not solver.is_winning(dawn, guess, made.solution)
+    expect not wins.any(win => solver.ever_leaves_nut_unwatched(dawn, guess, win.actions))
+    expect not solver.wins(dawn, guess).any(win => solver.is_winning(dawn, truth, win.actions))
+  }
+
+  for win in wins {
+    var today = copy dawn
+    opening = win.actions.find_where(action => action.is_trick()) else panic("a win has a trick")
+    for action in win.actions[..opening] { _ = today.play(truth, action) }
+
+    forecast = Forecast.new(today, Notebook.new(today.birds()), win.actions[opening])
+    expect forecast.outlook is :watched(_)
   }
 }
