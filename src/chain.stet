@@ -36,6 +36,8 @@ fn next_hop(tree: Tree, order: PeckingOrder, perches: [Perch], bird: Bird) -> Ho
   winnable = nearby.filter(perch => can_win(order, perches, bird, perch))
   best = winnable.max_by(perch => tree.comfort(perch))
   to = best else tree.refuge(from, perches)
+  prove every perch in winnable { is_winnable(order, perches, bird, perch) }
+  prove if best is none { perches.find(to) is none } else { winnable.has(to) }
   prove is_best_choice(tree, order, perches, bird, to)
 
   lost = losses_before(tree, order, perches, bird, nearby, to)

@@ -166,13 +166,7 @@ pub spec fn ruling(
 }
 
 pub fn PeckingOrder.squabble(self, perches: [Perch], challenger: Bird, holder: Bird) -> Squabble {
-  claim result.perch == perches[holder]
-  claim result.outcome.challenger.bird == challenger and result.outcome.holder.bird == holder
-
-  // Ranks and the mates within reach decide it, and nothing else does.
-  claim result.outcome.challenger_won == outweighs(self, perches, challenger, holder, result.perch)
-
-  // The allies that it names are exactly those mates.
+  // Only ranks and the mates within reach decide it, and it names exactly those mates.
   claim result == ruling(self, perches, challenger, holder, perches[holder])
 
   // No bird backs a stranger or its own rival, or joins in from out of reach.

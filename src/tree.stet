@@ -80,7 +80,6 @@ pub spec fn Tree.is_refuge(self, from: Perch, taken: [Perch], to: Perch) -> Bool
 
 // Returns where a bird goes if it can win nothing: the best of the closest free perches.
 pub fn Tree.refuge(self, from: Perch, taken: [Perch]) -> Perch {
-  claim result != from and result != @twig and not taken.has(result)
   claim @is_refuge(from, taken, result)
 
   free = all_perches.filter(perch => perch != from and perch != @twig and not taken.has(perch))
