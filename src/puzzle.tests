@@ -77,7 +77,8 @@ fn unsorted_guesses(made: Puzzle) -> List<PeckingOrder> {
 test "the ladder that she starts with foretells no win, whichever mates she knows" {
   set_time_limit(120s)
   (seed, number) = each(
-    (1, 3),  // once she knew all the pairs
+    // once she knew all the pairs
+    (1, 3),
     // once she knew just one pair
     (381, 3),
     (23, 4),
@@ -86,7 +87,8 @@ test "the ladder that she starts with foretells no win, whichever mates she know
     (113, 1),
     (50, 2),
     (268, 3),
-    (175, 2),  // by luck, with a forecast that had the chain wrong
+    // by luck, with a forecast that had the chain wrong
+    (175, 2),
   )
   made = generate(u32(seed), number)
   (dawn, truth) = (made.dawn, made.order)
