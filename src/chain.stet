@@ -106,7 +106,7 @@ fn follow(
   var hops = List<Hop>(), hop = first
   loop {
     invariant are_apart_but(perches, hop.bird) and makes_room(perches, hop)
-    invariant not perches.has(tree.twig) and hop.to != tree.twig
+    invariant not perches.has(tree.twig) and hop.to != tree.twig  // The twig bears only her.
     invariant are_moved_by(old perches, perches, hops)
 
     // The hops so far, with the next one, follow the rules. Each brings the limit closer.

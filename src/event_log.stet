@@ -66,6 +66,4 @@ pub proof fn rewinding_undoes_a_turn(
   require before.ends_by(turn) and played.follows_on_from(before, turn + 1)
   require undone.is_rewound_from(played, turn)
   claim undone == before
-
-  prove undone.entries.size == before.entries.size
 }
